@@ -1,0 +1,32 @@
+fn texts(text: Str) -> Text { split(text).map(word => word.text).join("|") }
+
+test "punctuation comes off the ends of a word, but not out of its middle" {
+  expect texts("Spend $1,500.50 (at most).") == "Spend|$1,500.50|(|at|most|)|."
+  expect texts("the non-members' \"fee\", .5%") == "the|non-members'|\"|fee|\"|,|.5%"
+  expect split(" \t ").is_empty()
+}
+
+test "an accent is the same however it was typed" {
+  expect split("cafe\u{301}") == split("caf\u{e9}")
+}
+
+test "punctuation at the edge of a phrase joins the text beside it" {
+  expect join(split("spades") + split(", rakes (") + split("two") + split(")."))
+    == "spades, rakes (two)."
+}
+
+table Piece | text: Str {
+  letter    | "a"
+  space     | " "
+  newline   | "\n"
+  comma     | ","
+  open      | "("
+  close     | ")"
+  quote     | "\""
+  curly     | "“"
+}
+
+test "splitting and joining changes nothing but runs of spaces" (pieces: List<Piece>) {
+  text = pieces.map(piece => piece.text).join("")
+  expect join(split(text)) == text.words().list().join(" ")
+}
