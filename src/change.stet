@@ -1,0 +1,137 @@
+// Finds the words that an amendment names, and changes them.
+import ./words { Word }
+
+// What an amendment does with its wording. The wording is kept apart, since it's what an inner
+// amendment rewrites.
+pub type Action =
+  | insert_at_start
+  | insert_at_end
+  | insert_before(List<Word>)
+  | insert_after(List<Word>)
+  | strike
+  | replace(List<Word>)
+
+pub data Change { action: Action, wording: List<Word> }
+
+// Why a change can't be made to a text.
+pub type Misfit = missing(List<Word>) | ambiguous(List<Word>) | leaves_nothing
+
+// The words from start up to end. An insertion's span is empty.
+pub data Span { start: Size, end: Size } where start <= end
+
+// Spacing is ignored, since a phrase that's quoted alone can't show what it leaned on.
+pub spec fn occurs_at(text: [Word], phrase: [Word], at: Int) -> Bool {
+  0 <= at <= text.size - phrase.size
+    and every i in 0..phrase.size { text[at + i].text == phrase[i].text }
+}
+
+pub spec fn occurs_only_at(text: [Word], phrase: [Word], at: Int) -> Bool {
+  occurs_at(text, phrase, at)
+    and every other in 0..=text.size { other == at or not occurs_at(text, phrase, other) }
+}
+
+pub spec fn occurs_once(text: [Word], phrase: [Word]) -> Bool {
+  any at in 0..=text.size { occurs_only_at(text, phrase, at) }
+}
+
+fn matches_at(text: [Word], phrase: [Word], at: Size) -> Bool {
+  require at <= text.size - phrase.size
+  claim result == occurs_at(text, phrase, at)
+
+  for i, word in phrase {
+    if text[at + i].text != word.text { return false }
+  }
+
+  true
+}
+
+// Occurrences that overlap count as two, so "very very" is ambiguous in "very very very".
+fn find_only(text: [Word], phrase: [Word]) -> Span {
+  claim if succeeds {
+    occurs_only_at(text, phrase, result.start) and result.end == result.start + phrase.size
+  }
+
+  claim if fails {
+    every at in 0..=text.size { not occurs_only_at(text, phrase, at) }
+  }
+
+  var found: Size? = none
+  for at in 0..text.size - phrase.size + 1 {
+    invariant if found is some(first) { first < at and occurs_at(text, phrase, first) }
+    invariant every earlier in 0..at { found == earlier or not occurs_at(text, phrase, earlier) }
+
+    if not matches_at(text, phrase, at) { continue }
+    if found is not none { fail Misfit.ambiguous(phrase) }
+    found = at
+  }
+
+  start = found else fail Misfit.missing(phrase)
+  Span { start, end: start + phrase.size }
+}
+
+// Whether `start..end` is the one part of the text that the change names.
+pub spec fn Change.names(self, text: [Word], start: Int, end: Int) -> Bool {
+  match @action {
+    :insert_at_start => start == 0 and end == 0
+    :insert_at_end => start == text.size and end == start
+    :insert_before(anchor) => occurs_only_at(text, anchor, start) and end == start
+    :insert_after(anchor) => occurs_only_at(text, anchor, start - anchor.size) and end == start
+    :strike => occurs_only_at(text, @wording, start) and end == start + @wording.size
+    :replace(target) => occurs_only_at(text, target, start) and end == start + target.size
+  }
+}
+
+// A change fits if the words that it names appear exactly once, and it doesn't strike them all.
+pub spec fn Change.fits(self, text: [Word]) -> Bool {
+  match @action {
+    :insert_at_start | :insert_at_end => true
+    :insert_before(named) | :insert_after(named) | :replace(named) => occurs_once(text, named)
+    :strike => occurs_once(text, @wording) and @wording.size < text.size
+  }
+}
+
+// Returns the part of the text that the change would take out, or the place where it would insert.
+pub fn Change.locate(self, text: [Word]) -> Span {
+  claim if succeeds {
+    result.end <= text.size and @names(text, result.start, result.end)
+  }
+
+  match @action {
+    :insert_at_start => empty_span(0)
+    :insert_at_end => empty_span(text.size)
+    :insert_before(anchor) => empty_span(find_only(text, anchor).start)
+    :insert_after(anchor) => empty_span(find_only(text, anchor).end)
+    :replace(target) => find_only(text, target)
+    :strike => {
+      span = find_only(text, @wording)
+      if @wording.size == text.size { fail Misfit.leaves_nothing }
+      span
+    }
+  }
+}
+
+fn empty_span(at: Size) -> Span { Span { start: at, end: at } }
+
+pub fn Change.added(self) -> [Word] {
+  if @action is :strike { @wording[..0] } else { @wording }
+}
+
+// Makes the change, and returns the span of the old text that it replaced.
+pub fn Change.apply(self, edit text: List<Word>) -> Span {
+  claim succeeds == @fits(old text)
+  claim if fails { text == old text }
+  claim if succeeds { @names(old text, result.start, result.end) }
+  claim if succeeds {
+    text
+      == (old text)[..result.start]
+        + (if @action is :strike { [] } else { @wording })
+        + (old text)[result.end..]
+  }
+
+  span = @locate(text)
+  tail = text.split_off(span.end)
+  text.truncate(span.start)
+  text.extend(@added())
+  text.append(tail)
+  span
+}
