@@ -1,0 +1,158 @@
+// One motion with all of its amendments, and the history of what happened to them.
+import ./change { Action, Change, Misfit, Span }
+import ./voting { Rules, Verdict, Vote }
+import ./words { Word }
+
+// A question is anything that can be voted on: the motion, or an amendment at any depth.
+pub data Question {
+  label: Text,
+  line: Int,
+  wording: List<Word>,
+  amends: Amends? = none,
+  status: Status = :open,
+  amendments: List<Size> = [],
+}
+
+pub data Amends { parent: Size, action: Action }
+
+// A question lapses if its parent is closed first. A motion is undecided if the minutes end first.
+pub type Status = open | adopted | defeated | withdrawn | lapsed | undecided
+
+pub data Event { line: Int, question: Size, kind: EventKind }
+
+pub type EventKind =
+  | moved(List<Word>)
+  | voted(Vote, Verdict)
+  | rewritten(Excerpt)
+  | withdrawn
+  | lapsed
+  | undecided
+  | fell_with_parent  // It was adopted, but its parent wasn't.
+  | misfit(Misfit)    // It wasn't adopted, and couldn't have been applied.
+
+// A change with a few words on each side. Whole copies would make a long history quadratic.
+pub data Excerpt {
+  before: List<Word>,
+  removed: List<Word>,
+  added: List<Word>,
+  after: List<Word>,
+  is_cut_before: Bool,
+  is_cut_after: Bool,
+}
+
+const context_words = 8
+
+// The motion itself is the first question, and each amendment comes after its parent.
+pub const main_question = 0
+
+pub type Motion { pub readonly questions: List<Question>, pub readonly history: List<Event> }
+
+pub fn Motion.new(label: Str, line: Int, wording: [Word]) -> Motion {
+  Motion {
+    questions: [Question { label, line, wording }],
+    history: [Event { line, question: main_question, kind: :moved(wording) }],
+  }
+}
+
+pub fn Motion.main(self) -> read Question { @questions[main_question] }
+
+pub fn Motion.is_open(self, question: Size) -> Bool {
+  question < @questions.size and @questions[question].status == :open
+}
+
+// Moves an amendment, and returns its index. Its words aren't looked for until it's decided, since
+// other amendments may change the parent first.
+pub fn Motion.amend(edit self, parent: Size, label: Str, line: Int, change: Change) -> Size {
+  require @is_open(parent)
+
+  question = @questions.size
+  amends = Amends { parent, action: change.action }
+  @questions.push(Question { label, line, wording: change.wording, amends })
+  @questions[parent].amendments.push(question)
+  @history.push(Event { line, question, kind: :moved(change.wording) })
+  question
+}
+
+// Fails with a Misfit if the vote carries an amendment that can't be applied.
+pub fn Motion.vote(edit self, question: Size, line: Int, vote: Vote, rules: Rules) {
+  require @is_open(question)
+
+  verdict = rules.judge(vote)
+  @history.push(Event { line, question, kind: :voted(vote, verdict) })
+  match verdict {
+    :no_quorum => {}
+    :lost => @close(question, line, :defeated)
+    :carried => {
+      @rewrite_parent(question, line)
+      @close(question, line, :adopted)
+    }
+  }
+}
+
+pub fn Motion.withdraw(edit self, question: Size, line: Int) {
+  require @is_open(question)
+
+  @history.push(Event { line, question, kind: :withdrawn })
+  @close(question, line, :withdrawn)
+}
+
+// Closes the motion if it's still open when the minutes end.
+pub fn Motion.adjourn(edit self, line: Int) {
+  if not @is_open(main_question) { return }
+
+  @history.push(Event { line, question: main_question, kind: :undecided })
+  @close(main_question, line, :undecided)
+}
+
+// Returns an amendment's parent, and the change that it now proposes.
+pub fn Question.proposal(self) -> (Size, Change)? {
+  amends = try @amends
+  (amends.parent, Change { action: amends.action, wording: @wording })
+}
+
+fn Motion.rewrite_parent(edit self, question: Size, line: Int) {
+  (parent, change) = @questions[question].proposal() else return
+  before = copy @questions[parent].wording
+  span = change.apply(edit @questions[parent].wording)
+  @history.push(Event { line, question: parent, kind: :rewritten(excerpt(before, span, change)) })
+}
+
+fn excerpt(text: [Word], span: Span, change: Change) -> Excerpt {
+  Excerpt {
+    before: text[..span.start].last_items(context_words),
+    removed: text[span.start..span.end],
+    added: change.added(),
+    after: text[span.end..].first_items(context_words),
+    is_cut_before: span.start > context_words,
+    is_cut_after: text.size - span.end > context_words,
+  }
+}
+
+// Closes a question, and lapses all that's still open below it. Amendments nest to any depth, so
+// this doesn't recurse.
+fn Motion.close(edit self, question: Size, line: Int, status: Status) {
+  @questions[question].status = status
+  var closed: List<Size> = [question]
+  while closed.pop() is some(parent) {
+    is_adopted = @questions[parent].status == :adopted
+    if not is_adopted and @misfit(parent) is some(misfit) {
+      @history.push(Event { line, question: parent, kind: :misfit(misfit) })
+    }
+
+    for inner in copy @questions[parent].amendments {
+      if @questions[inner].status == :open {
+        @questions[inner].status = :lapsed
+        @history.push(Event { line, question: inner, kind: :lapsed })
+        closed.push(inner)
+      } else if @questions[inner].status == :adopted and not is_adopted {
+        @history.push(Event { line, question: inner, kind: :fell_with_parent })
+      }
+    }
+  }
+}
+
+fn Motion.misfit(self, question: Size) -> Misfit? {
+  (parent, change) = try @questions[question].proposal()
+  _ = change.locate(@questions[parent].wording) catch misfit { return misfit }
+  none
+}
