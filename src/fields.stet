@@ -1,0 +1,148 @@
+// Reads what follows the colon on each kind of line.
+import unicode
+import ./change { Action, Change }
+import ./voting { Base, Comparison, Majority, Quorum, Tally }
+import ./words { Word }
+
+pub data SyntaxError { message: Text }
+
+fn number(text: Str) -> Size {
+  if text.is_empty() or not text.bytes.all(byte => byte.is_digit()) {
+    fail SyntaxError { message: "expected a whole number in digits, but found \"{text}\"" }
+  }
+
+  too_large = SyntaxError { message: "the number {text} is too large" }
+  Size.of(text.to_int() else fail too_large) else fail too_large
+}
+
+pub fn quorum(text: Str) -> Quorum {
+  Quorum.of(number(unicode.trim(text))) else fail SyntaxError { message: "a quorum is at least 1" }
+}
+
+pub fn majority(text: Str) -> Majority {
+  parts = unicode.words(text)
+  match parts {
+    ["simple"] => share(:more_than, "1/2", "votes cast")
+    ["two-thirds"] => share(:at_least, "2/3", "votes cast")
+    ["unanimous"] => share(:at_least, "1/1", "votes cast")
+    ["more", "than", fraction, "of", ..] => share(:more_than, fraction, parts[4..].join(" "))
+    ["at", "least", fraction, "of", ..] => share(:at_least, fraction, parts[4..].join(" "))
+    else => fail SyntaxError {
+      message: "expected simple, two-thirds, unanimous, or a share that begins \"more than\" or "
+        + "\"at least\", as in \"at least 3/4 of members present\"",
+    }
+  }
+}
+
+fn share(comparison: Comparison, fraction: Str, whole: Str) -> Majority {
+  (above, some(below)) = fraction.cut('/')
+    else fail SyntaxError { message: "expected a fraction such as 2/3, but found \"{fraction}\"" }
+  numerator = number(above)
+  denominator = number(below)
+  if not 0 < numerator <= denominator or (comparison == :more_than and numerator == denominator) {
+    fail SyntaxError { message: "a majority is more than none of the votes, and no more than all" }
+  }
+
+  base: Base = match whole {
+    "votes cast" => :votes_cast
+    "members present" => :members_present
+    else => fail SyntaxError { message: "expected \"of votes cast\" or \"of members present\"" }
+  }
+
+  Majority { comparison, numerator, denominator, base }
+}
+
+// A line break separates names as a comma does, so a forgotten comma can't make two people one.
+pub fn names(text: Str) -> List<Text> {
+  var found = List<Text>()
+  for line in unicode.trim(text).split('\n') {
+    for name in unicode.trim(line).trim_suffix(",").split(',') {
+      parts = unicode.words(name)
+      if parts.is_empty() { fail SyntaxError { message: "a name is missing" } }
+      if parts.has("and") or parts.has("&") or name.has(';') {
+        fail SyntaxError { message: "separate names with commas alone" }
+      }
+
+      found.push(parts.join(" "))
+    }
+  }
+
+  found
+}
+
+// Reads counts such as "5 for, 2 against, 1 abstaining", in any order.
+pub fn tally(text: Str) -> Tally {
+  expected = SyntaxError {
+    message: "expected a count such as \"5 for, 2 against\" or \"5 for, 2 against, 1 abstaining\"",
+  }
+
+  var counts = Map<Text, Size>()
+  for part in text.split(',') {
+    [digits, side] = unicode.words(part) else fail expected
+    if side is not "for" | "against" | "abstaining" or counts.has(side) { fail expected }
+    counts[side] = number(digits)
+  }
+
+  Tally {
+    in_favor: counts.get("for") else fail expected,
+    against: counts.get("against") else fail expected,
+    abstaining: counts.get("abstaining") else 0,
+  }
+}
+
+pub fn wording(text: Str) -> List<Word> {
+  found = words.split(text)
+  if found.is_empty() { fail SyntaxError { message: "the wording is empty" } }
+  found
+}
+
+pub fn amendment(text: Str) -> Change {
+  (shape, phrases) = lift_quotes(text)
+  (action, proposed): (Action, Int) = match unicode.words(shape).join(" ") {
+    `insert "" before ""` => (:insert_before(wording(phrases[1])), 0)
+    `insert "" after ""` => (:insert_after(wording(phrases[1])), 0)
+    `insert "" at start` => (:insert_at_start, 0)
+    `insert "" at end` => (:insert_at_end, 0)
+    `strike ""` => (:strike, 0)
+    `replace "" with ""` => (:replace(wording(phrases[0])), 1)
+    else => fail SyntaxError {
+      message: `expected strike "...", replace "..." with "...", or insert "..." and then `
+        + `before "...", after "...", at start or at end`,
+    }
+  }
+
+  Change { action, wording: wording(phrases[proposed]) }
+}
+
+// Returns the text with its quotes emptied, and the phrases that were in them.
+fn lift_quotes(text: Str) -> (Text, List<Text>) {
+  var shape = "", phrases = List<Text>(), phrase = ""
+  var is_quoted = false, is_escaped = false
+  for c in text.chars {
+    if is_escaped {
+      if c is not '"' | '\\' {
+        fail SyntaxError { message: `in quotes, write \" for a quote mark and \\ for a backslash` }
+      }
+
+      phrase.push_char(c)
+      is_escaped = false
+    } else if c == '"' {
+      if is_quoted { phrases.push(replace(edit phrase, "")) }
+      shape.push_char(c)
+      is_quoted = not is_quoted
+    } else if not is_quoted {
+      if c is '“' | '”' {
+        fail SyntaxError { message: `put the words in straight quotes: "..."` }
+      }
+
+      shape.push_char(c)
+    } else if c == '\\' {
+      is_escaped = true
+    } else {
+      phrase.push_char(c)
+    }
+  }
+
+  if is_quoted { fail SyntaxError { message: "a quote isn't closed" } }
+  (shape, phrases)
+}

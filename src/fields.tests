@@ -1,0 +1,68 @@
+import ./words { split }
+
+test "a quorum is a whole number from 1" {
+  expect quorum(" 12 ") == 12
+  expect quorum(
+    each("", "0", "-1", "+3", "five", "5 6", "99999999999999999999")
+  ) fails SyntaxError { .. }
+}
+
+test "a majority is named, or given as a share" {
+  expect majority("simple") == majority("more than 1/2 of votes cast")
+  expect majority("two-thirds") == majority("at least 2/3 of votes cast")
+  expect majority("unanimous") == majority("at least 1/1 of votes cast")
+  expect majority(" at  least 3/4 of members present")
+    == Majority { comparison: :at_least, numerator: 3, denominator: 4, base: :members_present }
+}
+
+test "a majority that's vague or impossible is refused" {
+  vague = ["", "2/3", "at least 2/3", "at least 2/3 of members", "at least 60% of votes cast"]
+  impossible = ["at least 0/3", "at least 4/3", "at least 1/0", "more than 3/3"]
+  for text in vague { expect majority(text) fails SyntaxError { .. } }
+  for text in impossible {
+    expect majority("{text} of votes cast") fails SyntaxError { .. }
+  }
+}
+
+test "names are separated by commas and line breaks" {
+  expect names(" Ann  Lee, Bo,\n Cy\n Di") == ["Ann Lee", "Bo", "Cy", "Di"]
+  expect names(each("", "Ann,,Bo", "Ann and Bo", "Ann & Bo", "Ann; Bo")) fails SyntaxError { .. }
+}
+
+test "a count gives for and against once each, in any order" {
+  expect tally("5 for, 2 against") == Tally { in_favor: 5, against: 2 }
+  expect tally("1 abstaining,2 against,5 for") == Tally { in_favor: 5, against: 2, abstaining: 1 }
+  for text in ["", "5 for", "5-2", "5 for, 2 against, 1 for", "5 for, -2 against", "5 for, 2 no"] {
+    expect tally(text) fails SyntaxError { .. }
+  }
+}
+
+test "each kind of amendment is read" {
+  (text, action): (Str, Action) = each(
+    (`insert "a" before "b"`, :insert_before(split("b"))),
+    (`insert "a" after "b"`, :insert_after(split("b"))),
+    (`insert "a" at start`, :insert_at_start),
+    (`insert "a"  at end `, :insert_at_end),
+    (`strike "a"`, :strike),
+    (`replace "b" with "a"`, :replace(split("b"))),
+  )
+  expect amendment(text) == Change { action, wording: split("a") }
+}
+
+expect amendment(`strike "the \"A\\B\" “plan”"`).wording == split(`the "A\B" “plan”`)
+
+test "a malformed amendment is refused" {
+  text = each(
+    `strike a`,
+    `strike "a`,
+    `strike " "`,
+    `strike "a" "b"`,
+    `strike "a".`,
+    `strike “a”`,
+    `strike "\n"`,
+    `insert "a"`,
+    `replace "" with "a"`,
+    `delete "a"`,
+  )
+  expect amendment(text) fails SyntaxError { .. }
+}
