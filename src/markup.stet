@@ -1,0 +1,126 @@
+// Turns a file into entries. An entry that's malformed is kept, and reading goes on after it.
+import unicode
+import ./change { Change }
+import ./fields { SyntaxError }
+import ./voting { Majority, Quorum, Tally }
+import ./words { Word }
+
+pub table Keyword | form: Str {
+  quorum          | "quorum: NUMBER"
+  majority        | "majority: SHARE"
+  arrive          | "arrive: NAME, NAME"
+  leave           | "leave: NAME, NAME"
+  motion          | "motion LABEL: WORDING"
+  amend           | "amend LABEL to PARENT: CHANGE"
+  vote            | "vote LABEL: N for, N against"
+  withdraw        | "withdraw LABEL"
+}
+
+pub data Entry { line: Int, statement: Statement }
+
+pub type Statement =
+  | quorum(Quorum)
+  | majority(Majority)
+  | arrive(names: List<Text>)
+  | leave(names: List<Text>)
+  | motion(label: Text, wording: List<Word>)
+  | amend(label: Text, parent: Text, change: Change)
+  | vote(label: Text, tally: Tally)
+  | withdraw(label: Text)
+  | malformed(Malformed)
+
+// What could be made out of a malformed entry, which says how far the damage may reach. The labels
+// are all the words between the first one and the colon.
+pub data Malformed { message: Text, keyword: Keyword? = none, labels: List<Text> = [] }
+
+// A line with the lines that continue it. Its flaws are lines that couldn't be read as text.
+type Paragraph { line: Int, text: Text, flaws: List<(Int, Text)> = [] }
+
+pub fn parse(file: [u8]) -> List<Entry> {
+  var entries = List<Entry>()
+  for paragraph in paragraphs(file) {
+    (head, body) = paragraph.text.cut(':')
+    head_words = unicode.words(head)
+    keyword = Keyword.from_name(head_words.first() else "")
+    labels: List<Text> = head_words[min(1, head_words.size)..].map(word => "{word}")
+
+    // Such a line may hide another, as after a bare carriage return, so its keyword isn't trusted.
+    for (line, message) in paragraph.flaws {
+      entries.push(Entry { line, statement: :malformed(Malformed { message, labels }) })
+    }
+
+    if not paragraph.flaws.is_empty() { continue }
+
+    statement = parse_statement(keyword, head_words, body) catch error {
+      :malformed(Malformed { message: error.message, keyword, labels })
+    }
+
+    entries.push(Entry { line: paragraph.line, statement })
+  }
+
+  entries
+}
+
+fn paragraphs(file: [u8]) -> List<Paragraph> {
+  var found = List<Paragraph>(), line = 0, can_continue = false
+  for raw in (file.strip_prefix("\u{feff}") else file).split('\n') {
+    line += 1
+    bytes = raw.strip_suffix("\r") else raw
+    decoded = bytes.utf8_lossy()
+    text = unicode.trim(decoded)
+    flaw = flaw_in(bytes)
+    if flaw is none and (text.is_empty() or text.starts_with("#")) {
+      can_continue = false
+      continue
+    }
+
+    if can_continue and text.strip_prefix("|") is some(rest) {
+      found[found.size - 1].text.add("\n{rest}")
+    } else {
+      found.push(Paragraph { line, text })
+    }
+
+    if flaw is some(message) { found[found.size - 1].flaws.push((line, message)) }
+    can_continue = true
+  }
+
+  found
+}
+
+// Wording is printed to a terminal, so it mustn't be able to hide or rearrange what's shown.
+fn flaw_in(line: [u8]) -> Text? {
+  text = line.utf8() else return "this line isn't UTF-8"
+  for c in text.chars {
+    if c != '\t' and c.is_unsafe_to_print() {
+      return "this line has the control character U+{Int(c).hex(4).upper_ascii()}"
+    }
+  }
+
+  none
+}
+
+fn parse_statement(keyword: Keyword?, head: [Str], body: Str?) -> Statement {
+  known = keyword else fail unknown_line(head.first() else "")
+  match (known, head, body) {
+    (:quorum, [_], some(text)) => :quorum(fields.quorum(text))
+    (:majority, [_], some(text)) => :majority(fields.majority(text))
+    (:arrive, [_], some(text)) => :arrive(fields.names(text))
+    (:leave, [_], some(text)) => :leave(fields.names(text))
+    (:motion, [_, label], some(text)) => :motion(label, fields.wording(text))
+    (:amend, [_, label, "to", parent], some(text)) => :amend(label, parent, fields.amendment(text))
+    (:vote, [_, label], some(text)) => :vote(label, fields.tally(text))
+    (:withdraw, [_, label], none) => :withdraw(label)
+    else => fail SyntaxError { message: "expected \"{known.form}\"" }
+  }
+}
+
+fn unknown_line(first_word: Str) -> SyntaxError {
+  if first_word.starts_with("|") {
+    return SyntaxError {
+      message: "a line that begins with | goes directly below the one it continues",
+    }
+  }
+
+  keywords = Keyword.all.map(keyword => keyword.name).join(", ")
+  SyntaxError { message: "a line begins with {keywords}, # for a comment or | to continue" }
+}

@@ -1,0 +1,47 @@
+import ./words { split }
+
+fn malformed_lines(file: [u8]) -> List<Int> {
+  parse(file).filter(entry => entry.statement is :malformed(_)).map(entry => entry.line)
+}
+
+test "entries keep their lines, past comments, indentation and continuations" {
+  file = "\u{feff}# Minutes\r\nquorum: 3\r\n\r\nmotion M1: Note:\r\n  | item #2.\r\n\twithdraw M1"
+  expect parse(file) == [
+    Entry { line: 2, statement: :quorum(3) },
+    Entry { line: 4, statement: :motion("M1", split("Note: item #2.")) },
+    Entry { line: 6, statement: :withdraw("M1") },
+  ]
+}
+
+test "an amendment names itself and then its parent" {
+  expect parse(`amend A2 to A1: strike "x"`)[0].statement
+    == :amend("A2", "A1", Change { action: :strike, wording: split("x") })
+}
+
+test "a malformed line is reported, and the next is still read" {
+  line = each(
+    "lunch",
+    ":",
+    "Vote M1: 1 for, 0 against",
+    "leave Bo",
+    "motion: x",
+    "motion M1:",
+    "motion M 1: x",
+    `amend A1: strike "x"`,
+    "withdraw",
+    "withdraw A1: sorry",
+    "| stray",
+  )
+  file = "\n{line}\nquorum: 3"
+  expect malformed_lines(file) == [2]
+  expect parse(file)[1] == Entry { line: 3, statement: :quorum(3) }
+}
+
+test "a continuation can't reach across a comment or a blank line" {
+  expect malformed_lines("motion M1: a\n{each("", "# note")}\n| b") == [3]
+}
+
+test "bad bytes and control characters are reported on their own lines" {
+  expect malformed_lines(concat(["motion M1: a\n| ", [u8(0xa3)], "\n| \u{1b}[2J"])) == [2, 3]
+  expect malformed_lines("# note\rleave: Bo\n\u{202e}") == [1, 2]
+}
