@@ -1,0 +1,57 @@
+import ./words
+
+// The lines that are given begin at line 5.
+fn held(lines: [Str]) -> Outcome {
+  opening = "quorum: 3\nmajority: simple\narrive: Ann, Bo, Cy\nmotion M: Buy a shed.\n"
+  hold(markup.parse(opening + lines.join("\n")))
+}
+
+fn Outcome.adopted(self) -> List<Text> {
+  @motions
+    .filter(motion => motion.main().status == :adopted)
+    .map(motion => words.join(motion.main().wording))
+}
+
+fn Outcome.told(self) -> List<Text> {
+  @problems.map(each => "{each.line} {each.severity.name}: {each.message}")
+}
+
+const to_barn = `amend A to M: replace "shed" with "barn"`
+const carry_a = "vote A: 2 for, 0 against"
+const carry_m = "vote M: 2 for, 0 against"
+
+test "the quorum is judged by who is in the room at each vote" {
+  outcome = held([to_barn, "leave: BO", carry_a, "arrive: Di", carry_m])
+  expect outcome.adopted() == ["Buy a shed."]
+  expect outcome.told() == [
+    "5 warning: A lapsed: M was adopted without it at line 9",
+    "7 warning: the vote on A is rejected: 2 present, and the quorum is 3",
+  ]
+}
+
+test "a rejected vote can be taken again" {
+  outcome = held([to_barn, "leave: Bo", carry_a, "arrive: Bo", carry_a, carry_m])
+  expect outcome.adopted() == ["Buy a barn."]
+}
+
+test "the loser of two rival amendments only gets a warning" {
+  rival = `amend B to M: replace "shed" with "hut"`
+  outcome = held([to_barn, rival, carry_a, "withdraw B", carry_m])
+  expect outcome.adopted() == ["Buy a barn."]
+  expect outcome.told()
+    == [`6 warning: B wasn't adopted, and at line 8 couldn't have been applied: "shed" isn't in M`]
+}
+
+expect held([to_barn]).told() == ["4 warning: M was never decided"]
+
+test "a record that contradicts itself is an error" {
+  (line, message) = each(
+    ("arrive: ann", "ann arrives, but is already in the room"),
+    ("leave: Di", "Di leaves, but isn't in the room"),
+    ("vote M: 2 for, 1 against, 1 abstaining", "the count adds up to 4, with 3 present"),
+    ("withdraw A", "A hasn't been moved"),
+    ("motion M: Again.", "the label M was already used at line 4"),
+    ("quorum: 2", "this rule is stated twice"),
+  )
+  expect held([line]) fails Problem { line: 5, severity: :error, message }
+}
