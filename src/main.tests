@@ -1,0 +1,57 @@
+import server/scenarios { CommandResult, run_command }
+
+const opening = "quorum: 3\nmajority: simple\narrive: Ann, Bo, Cy\n"
+
+// Runs the command on a file named "in", in which `business` begins at line 4.
+fn expect_run(arguments: Str, business: Str, expected: CommandResult) {
+  scenarios.run(main, autostart: false, files: [("in", opening + business)], () => {
+    expect run_command(arguments) == expected
+  })
+}
+
+test "resolutions are printed as amended, in the order of their adoption" with scenarios {
+  business = """
+    motion M1: Buy a shed.
+    motion M2: Thank Ann.
+    motion M3: Raise the dues.
+    amend A1 to M1: insert "red" before "shed"
+    amend A2 to A1: replace "red" with "blue"
+    vote A2: 2 for, 1 against
+    vote A1: 2 for, 1 against
+    vote M3: 1 for, 1 against
+    vote M2: 2 for, 0 against, 1 abstaining
+    vote M1: 3 for, 0 against
+    """
+  stdout = """
+    Resolution M2 (line 12: 2 for, 0 against, 1 abstaining; 3 present)
+      Thank Ann.
+
+    Resolution M1 (line 13: 3 for, 0 against; 3 present)
+      Buy a blue shed.
+
+    """
+  expect_run("in", business, CommandResult { stdout })
+}
+
+test "a vote without a quorum is a warning" with scenarios {
+  stderr = """
+    in:4: warning: M was never decided
+    in:6: warning: the vote on M is rejected: 2 present, and the quorum is 3
+
+    """
+  business = "motion M: Go.\nleave: Bo\nvote M: 2 for, 0 against"
+  expect_run("in", business, CommandResult { stdout: "No resolutions were adopted.\n", stderr })
+}
+
+test "a file that can't be read exits with 2" with scenarios {
+  stderr = "minutes: \"x\": no such file or folder\n"
+  expect_run("x", "", CommandResult { exit_code: 2, stderr })
+}
+
+test "a dash reads standard input" with scenarios {
+  scenarios.run(main, autostart: false, () => {
+    result = run_command("-", input: "{opening}leave: Di")
+    expect result.exit_code == 1
+    expect result.stderr == "<stdin>:4: error: Di leaves, but isn't in the room\n"
+  })
+}
