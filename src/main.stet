@@ -36,5 +36,5 @@ fn main() -> u8 {
     return io.report(3, "minutes: output was lost: {e}")
   }
 
-  0
+  if outcome.error_count() > 0 { 1 } else { 0 }
 }

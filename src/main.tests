@@ -43,6 +43,21 @@ test "a vote without a quorum is a warning" with scenarios {
   expect_run("in", business, CommandResult { stdout: "No resolutions were adopted.\n", stderr })
 }
 
+test "an error exits with 1, and the output says that it's incomplete" with scenarios {
+  business = """
+    motion M: Go to the hall or the pub.
+    amend A to M: strike "the"
+    vote A: 3 for, 0 against
+    vote M: 3 for, 0 against
+    """
+  expect_run("in", business, CommandResult {
+    exit_code: 1,
+    stdout: "INCOMPLETE: the minutes have 1 error. Withheld: M.\n",
+    stderr: "in:5: error: A was carried at line 6, but can't be applied: "
+      + "\"the\" is in M more than once\n",
+  })
+}
+
 test "a file that can't be read exits with 2" with scenarios {
   stderr = "minutes: \"x\": no such file or folder\n"
   expect_run("x", "", CommandResult { exit_code: 2, stderr })

@@ -8,6 +8,8 @@ import ./voting { Majority, Quorum, Rules, Tally, Vote }
 
 pub data Outcome { motions: List<Motion>, problems: List<Problem> }
 
+pub fn Outcome.error_count(self) -> Int { @problems.count(each => each.severity == :error) }
+
 // Where the question with a label is kept.
 data Place { motion: Size, question: Size }
 
@@ -25,7 +27,7 @@ pub fn hold(entries: [Entry]) -> Outcome {
   var problems = List<Problem>()
   for edit motion in meeting.motions {
     motion.adjourn(entries.last()?.line else panic("a motion comes from an entry"))
-    problems.append(problem.warnings(motion, meeting.rules))
+    problems.append(problem.in_history(motion, meeting.rules))
   }
 
   Outcome { motions: meeting.motions, problems: problems.sorted_by(each => each.line) }
@@ -98,9 +100,7 @@ fn Meeting.vote(edit self, place: Place, tally: Tally, line: Int) {
     fail Problem { line, message: "the count adds up to {tally.total()}, with {present} present" }
   }
 
-  @motions[place.motion].vote(place.question, line, Vote { tally, present }, @rules) catch why {
-    fail problem.misfit(@motions[place.motion], place.question, line, why, :error)
-  }
+  @motions[place.motion].vote(place.question, line, Vote { tally, present }, @rules)
 }
 
 fn Meeting.check_unused(self, label: Str, line: Int) {

@@ -8,7 +8,7 @@ fn held(lines: [Str]) -> Outcome {
 
 fn Outcome.adopted(self) -> List<Text> {
   @motions
-    .filter(motion => motion.main().status == :adopted)
+    .filter(motion => motion.main().status == :adopted and not motion.is_withheld)
     .map(motion => words.join(motion.main().wording))
 }
 
@@ -40,6 +40,26 @@ test "the loser of two rival amendments only gets a warning" {
   expect outcome.adopted() == ["Buy a barn."]
   expect outcome.told()
     == [`6 warning: B wasn't adopted, and at line 8 couldn't have been applied: "shed" isn't in M`]
+}
+
+test "each carried amendment that doesn't fit is an error, and other motions stand" {
+  outcome = held([
+    "motion N: Thank Ann.",
+    `amend A to M: strike "hut"`,
+    carry_a,
+    `amend B to M: insert "Paint a gate." at end`,
+    "vote B: 2 for, 0 against",
+    `amend C to M: strike "a"`,
+    "vote C: 2 for, 0 against",
+    carry_m,
+    "vote N: 2 for, 0 against",
+  ])
+  expect outcome.adopted() == ["Thank Ann."]
+  expect outcome.told() == [
+    `6 error: A was carried at line 7, but can't be applied: "hut" isn't in M`,
+    `10 error: C was carried at line 11, but can't be applied: "a" is in M more than once `
+      + "(this may follow from the error at line 6)",
+  ]
 }
 
 expect held([to_barn]).told() == ["4 warning: M was never decided"]

@@ -16,7 +16,8 @@ pub data Question {
 pub data Amends { parent: Size, action: Action }
 
 // A question lapses if its parent is closed first. A motion is undecided if the minutes end first.
-pub type Status = open | adopted | defeated | withdrawn | lapsed | undecided
+// An amendment is unapplied if it was carried, but didn't fit its parent.
+pub type Status = open | adopted | defeated | withdrawn | lapsed | undecided | unapplied
 
 pub data Event { line: Int, question: Size, kind: EventKind }
 
@@ -28,7 +29,8 @@ pub type EventKind =
   | lapsed
   | undecided
   | fell_with_parent  // It was adopted, but its parent wasn't.
-  | misfit(Misfit)    // It wasn't adopted, and couldn't have been applied.
+  | misfit(Misfit)    // It couldn't be applied, or couldn't have been if it were carried.
+  | withheld(error_line: Int)
 
 // A change with a few words on each side. Whole copies would make a long history quadratic.
 pub data Excerpt {
@@ -45,7 +47,13 @@ const context_words = 8
 // The motion itself is the first question, and each amendment comes after its parent.
 pub const main_question = 0
 
-pub type Motion { pub readonly questions: List<Question>, pub readonly history: List<Event> }
+pub type Motion {
+  pub readonly questions: List<Question>,
+  pub readonly history: List<Event>,
+
+  // An error may have changed the outcome. Later entries are still played, to find more errors.
+  pub readonly is_withheld: Bool = false,
+}
 
 pub fn Motion.new(label: Str, line: Int, wording: [Word]) -> Motion {
   Motion {
@@ -55,6 +63,11 @@ pub fn Motion.new(label: Str, line: Int, wording: [Word]) -> Motion {
 }
 
 pub fn Motion.main(self) -> read Question { @questions[main_question] }
+
+pub fn Motion.parent_of(self, amendment: Size) -> read Question {
+  amends = @questions[amendment].amends else panic("this is only asked of an amendment")
+  @questions[amends.parent]
+}
 
 pub fn Motion.is_open(self, question: Size) -> Bool {
   question < @questions.size and @questions[question].status == :open
@@ -73,7 +86,6 @@ pub fn Motion.amend(edit self, parent: Size, label: Str, line: Int, change: Chan
   question
 }
 
-// Fails with a Misfit if the vote carries an amendment that can't be applied.
 pub fn Motion.vote(edit self, question: Size, line: Int, vote: Vote, rules: Rules) {
   require @is_open(question)
 
@@ -82,6 +94,10 @@ pub fn Motion.vote(edit self, question: Size, line: Int, vote: Vote, rules: Rule
   match verdict {
     :no_quorum => {}
     :lost => @close(question, line, :defeated)
+    :carried if @misfit(question) is not none => {
+      @close(question, line, :unapplied)
+      @withhold(line, error_line: @questions[question].line)
+    }
     :carried => {
       @rewrite_parent(question, line)
       @close(question, line, :adopted)
@@ -96,9 +112,16 @@ pub fn Motion.withdraw(edit self, question: Size, line: Int) {
   @close(question, line, :withdrawn)
 }
 
+pub fn Motion.withhold(edit self, line: Int, error_line: Int) {
+  if @is_withheld { return }
+
+  @is_withheld = true
+  @history.push(Event { line, question: main_question, kind: :withheld(error_line) })
+}
+
 // Closes the motion if it's still open when the minutes end.
 pub fn Motion.adjourn(edit self, line: Int) {
-  if not @is_open(main_question) { return }
+  if @is_withheld or not @is_open(main_question) { return }
 
   @history.push(Event { line, question: main_question, kind: :undecided })
   @close(main_question, line, :undecided)
@@ -113,7 +136,7 @@ pub fn Question.proposal(self) -> (Size, Change)? {
 fn Motion.rewrite_parent(edit self, question: Size, line: Int) {
   (parent, change) = @questions[question].proposal() else return
   before = copy @questions[parent].wording
-  span = change.apply(edit @questions[parent].wording)
+  span = change.apply(edit @questions[parent].wording) catch _ { panic("the change fits") }
   @history.push(Event { line, question: parent, kind: :rewritten(excerpt(before, span, change)) })
 }
 

@@ -62,10 +62,10 @@ test "open amendments lapse with their parent, at any depth" {
   expect motion.questions.map(question => question.status) == [:open, :withdrawn, :lapsed, :lapsed]
 }
 
-test "an amendment that doesn't fit fails if it's carried, and is noted if it isn't" {
+test "an amendment that doesn't fit is noted, and withholds the motion only if it's carried" {
   var motion = shed()
-  amendment = motion.replace(0, "hut", "barn")
-  expect motion.put(amendment, yes) fails :missing(_)
-  motion.put(amendment, no)
-  expect motion.reads() == "Buy a shed." and motion.history.last()?.kind is some(:misfit(_))
+  vote = each(yes, no)
+  motion.put(motion.replace(0, "hut", "barn"), vote)
+  expect motion.reads() == "Buy a shed." and motion.is_withheld == (vote == yes)
+  expect motion.history.any(event => event.kind is :misfit(:missing(_)))
 }

@@ -9,55 +9,57 @@ pub type Severity = error | warning
 
 pub data Problem { line: Int, severity: Severity = :error, message: Text }
 
+// Returns the problems that a motion's history shows.
+pub fn in_history(motion: Motion, rules: Rules) -> List<Problem> {
+  var problems = List<Problem>()
+  var earlier_error: Int? = none
+  for event in motion.history {
+    question = motion.questions[event.question]
+    match event.kind {
+      :withheld(error_line) => earlier_error = error_line
+      :misfit(why) => problems.push(misfit(motion, event, why, earlier_error))
+      :voted(vote, :no_quorum) => {
+        reason = "{vote.present} present, and the quorum is {rules.quorum}"
+        problems.push(warning(event.line, "the vote on {question.label} is rejected: {reason}"))
+      }
+      :undecided => problems.push(warning(question.line, "{question.label} was never decided"))
+      :lapsed => {
+        parent = motion.parent_of(event.question)
+        if parent.status == :adopted and earlier_error is none {
+          reason = "{parent.label} was adopted without it at line {event.line}"
+          problems.push(warning(question.line, "{question.label} lapsed: {reason}"))
+        }
+      }
+      :moved(_) | :voted(_, _) | :rewritten(_) | :withdrawn | :fell_with_parent => {}
+    }
+  }
+
+  problems
+}
+
 // The problem is put on the amendment's own line, since that's where its words are.
-pub fn misfit(
-  motion: Motion,
-  question: Size,
-  closed_at: Int,
-  why: Misfit,
-  severity: Severity,
-) -> Problem {
-  amendment = motion.questions[question]
-  amends = amendment.amends else panic("only an amendment has words to find")
-  parent = motion.questions[amends.parent].label
-  reason = match why {
+fn misfit(motion: Motion, event: Event, why: Misfit, earlier_error: Int?) -> Problem {
+  amendment = motion.questions[event.question]
+  var reason = describe_misfit(why, motion.parent_of(event.question).label)
+  if earlier_error is some(line) {
+    reason.add(" (this may follow from the error at line {line})")
+  }
+
+  if amendment.status == :unapplied {
+    outcome = "was carried at line {event.line}, but can't be applied"
+    return Problem { line: amendment.line, message: "{amendment.label} {outcome}: {reason}" }
+  }
+
+  outcome = "wasn't adopted, and at line {event.line} couldn't have been applied"
+  warning(amendment.line, "{amendment.label} {outcome}: {reason}")
+}
+
+pub fn describe_misfit(why: Misfit, parent: Str) -> Text {
+  match why {
     :missing(phrase) => "\"{words.join(phrase)}\" isn't in {parent}"
     :ambiguous(phrase) => "\"{words.join(phrase)}\" is in {parent} more than once"
     :leaves_nothing => "it would strike every word of {parent}"
   }
-
-  outcome = match severity {
-    :error => "was carried at line {closed_at}, but can't be applied"
-    :warning => "wasn't adopted, and at line {closed_at} couldn't have been applied"
-  }
-
-  Problem { line: amendment.line, severity, message: "{amendment.label} {outcome}: {reason}" }
 }
 
-pub fn warnings(motion: Motion, rules: Rules) -> List<Problem> {
-  motion.history.filter_map(event => warning(motion, event, rules))
-}
-
-fn warning(motion: Motion, event: Event, rules: Rules) -> Problem? {
-  question = motion.questions[event.question]
-  match event.kind {
-    :voted(vote, :no_quorum) => warn(
-      event.line,
-      "the vote on {question.label} is rejected: {vote.present} present, "
-        + "and the quorum is {rules.quorum}",
-    )
-    :undecided => warn(question.line, "{question.label} was never decided")
-    :misfit(why) => misfit(motion, event.question, event.line, why, :warning)
-    :lapsed => {
-      parent = motion.questions[(try question.amends).parent]
-      if parent.status != :adopted { return none }
-      warn(
-        question.line,
-        "{question.label} lapsed: {parent.label} was adopted without it at line {event.line}",
-      )
-    }
-    :moved(_) | :voted(_, _) | :rewritten(_) | :withdrawn | :fell_with_parent => none
-  }
-}
-
-fn warn(line: Int, message: Str) -> Problem { Problem { line, severity: :warning, message } }
+fn warning(line: Int, message: Str) -> Problem { Problem { line, severity: :warning, message } }

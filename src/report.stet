@@ -13,7 +13,7 @@ pub fn resolutions(outcome: Outcome) -> List<Resolution> {
 
 fn resolution(motion: Motion) -> Resolution? {
   main = motion.main()
-  if main.status != :adopted { return none }
+  if motion.is_withheld or main.status != :adopted { return none }
 
   for event in reverse motion.history {
     if event.question == main_question and event.kind is :voted(vote, :carried) {
@@ -40,6 +40,24 @@ pub fn render(outcome: Outcome) -> Text {
     "Resolution {each.label} (line {each.line}: {describe_vote(each.vote)})\n  {each.wording}\n"
   })
 
-  if blocks.is_empty() { blocks.push("No resolutions were adopted.\n") }
+  if outcome.error_count() > 0 {
+    blocks.push(incomplete_notice(outcome))
+  } else if blocks.is_empty() {
+    blocks.push("No resolutions were adopted.\n")
+  }
+
   blocks.join("\n")
+}
+
+// This goes with the resolutions, so that a saved copy of them can't pass for the whole list.
+fn incomplete_notice(outcome: Outcome) -> Text {
+  errors = outcome.error_count().with_noun("error", "errors")
+  labels = outcome.motions.filter_map(motion => if motion.is_withheld {
+    motion.main().label
+  } else {
+    none
+  })
+
+  withheld = if labels.is_empty() { "" } else { " Withheld: {labels.join(", ")}." }
+  "INCOMPLETE: the minutes have {errors}.{withheld}\n"
 }
