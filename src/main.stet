@@ -26,11 +26,7 @@ fn print_problem(file: cli.FileOrDash, found: Problem) {
 fn main() -> u8 {
   options = cli.read<Options>("minutes") catch e { return cli.report(e) }
   minutes = read_minutes(options.file) catch e { return io.report(2, "minutes: {e}") }
-  outcome = meeting.hold(markup.parse(minutes)) catch found {
-    print_problem(options.file, found)
-    return 1
-  }
-
+  outcome = meeting.hold(markup.parse(minutes))
   for found in outcome.problems { print_problem(options.file, found) }
   io.write_stdout(report.render(outcome)) catch e {
     return io.report(3, "minutes: output was lost: {e}")

@@ -33,6 +33,33 @@ pub type Statement =
 // are all the words between the first one and the colon.
 pub data Malformed { message: Text, keyword: Keyword? = none, labels: List<Text> = [] }
 
+pub fn Statement.labels(self) -> List<Text> {
+  match self {
+    :quorum(_) | :majority(_) | :arrive(_) | :leave(_) => []
+    :motion(label, _) | :vote(label, _) | :withdraw(label) => [label]
+    :amend(label, parent, _) => [label, parent]
+    :malformed(malformed) => malformed.labels
+  }
+}
+
+// Returns the label that the statement gives to a new question.
+pub fn Statement.new_label(self) -> Text? {
+  match self {
+    :motion(label, _) | :amend(label, _, _) => label
+    :malformed(malformed) if malformed.keyword is some(:motion | :amend) => malformed.labels.first()
+    else => none
+  }
+}
+
+pub fn Statement.may_change_attendance(self) -> Bool {
+  match self {
+    :arrive(_) | :leave(_) => true
+    :malformed(malformed) => malformed.keyword is none | some(:arrive | :leave)
+    :quorum(_) | :majority(_) | :motion(_, _) | :amend(_, _, _) | :vote(_, _) | :withdraw(_) =>
+      false
+  }
+}
+
 // A line with the lines that continue it. Its flaws are lines that couldn't be read as text.
 type Paragraph { line: Int, text: Text, flaws: List<(Int, Text)> = [] }
 

@@ -4,7 +4,8 @@ import ./change { Change }
 import ./markup { Entry }
 import ./motion { Motion, main_question }
 import ./problem { Problem }
-import ./voting { Majority, Quorum, Rules, Tally, Vote }
+import ./stated_rules
+import ./voting { Rules, Tally, Vote }
 
 pub data Outcome { motions: List<Motion>, problems: List<Problem> }
 
@@ -18,103 +19,148 @@ type Meeting {
   room: Set<Text> = Set(),
   motions: List<Motion> = [],
   places: Map<Text, Place> = Map(),
+  problems: List<Problem> = [],
+
+  // The first error that left it unknown who is in the room.
+  room_error: Int? = none,
+
+  // Labels that an error left without one clear meaning, each with that error's line.
+  spoiled_labels: Map<Text, Int> = Map(),
+
+  // The motions before this index are all closed or withheld.
+  settled_count: Size = 0,
 }
 
-pub fn hold(entries: [Entry]) -> Outcome {
-  var meeting = Meeting { rules: stated_rules(entries) }
-  for entry in entries { meeting.enter(entry) }
+// Why an entry can't be played: a fault of its own, or an error that has been reported already.
+type Mistake = new_error(message: Text) | follows(error_line: Int)
 
+pub fn hold(entries: [Entry]) -> Outcome {
   var problems = List<Problem>()
+  rules = stated_rules.find(entries, edit problems) else {
+    for entry in entries {
+      if entry.statement is :malformed(malformed) {
+        problems.push(Problem { line: entry.line, message: malformed.message })
+      }
+    }
+
+    return Outcome { motions: [], problems: problems.sorted_by(each => each.line) }
+  }
+
+  var meeting = Meeting { rules }
+  for entry in entries {
+    meeting.enter(entry) catch mistake { meeting.recover(entry, mistake) }
+  }
+
+  problems.append(meeting.problems)
   for edit motion in meeting.motions {
-    motion.adjourn(entries.last()?.line else panic("a motion comes from an entry"))
-    problems.append(problem.in_history(motion, meeting.rules))
+    motion.adjourn(entries[entries.size - 1].line)
+    problems.append(problem.in_history(motion, rules))
   }
 
   Outcome { motions: meeting.motions, problems: problems.sorted_by(each => each.line) }
-}
-
-fn stated_rules(entries: [Entry]) -> Rules {
-  var quorum: Quorum? = none
-  var majority: Majority? = none
-  for entry in entries {
-    match entry.statement {
-      :quorum(stated) if quorum is none => quorum = stated
-      :majority(stated) if majority is none => majority = stated
-      :quorum(_) | :majority(_) => fail Problem {
-        line: entry.line,
-        message: "this rule is stated twice",
-      }
-      else => {}
-    }
-  }
-
-  Rules {
-    quorum: quorum else fail Problem { line: 1, message: "the minutes don't state a quorum" },
-    majority: majority else fail Problem { line: 1, message: "the minutes don't state a majority" },
-  }
 }
 
 fn Meeting.enter(edit self, entry: Entry) {
   line = entry.line
   match entry.statement {
     :quorum(_) | :majority(_) => {}
-    :arrive(names) => for name in names { @arrive(name, line) }
-    :leave(names) => for name in names { @leave(name, line) }
+    :arrive(names) => for name in names { @arrive(name) }
+    :leave(names) => for name in names { @leave(name) }
     :motion(label, wording) => {
-      @check_unused(label, line)
+      @check_unused(label)
       @places[label] = Place { motion: @motions.size, question: main_question }
       @motions.push(Motion(label, line, wording))
     }
     :amend(label, parent, change) => @amend(label, parent, change, line)
-    :vote(label, tally) => @vote(@find_open(label, line), tally, line)
+    :vote(label, tally) => @vote(@find_open(label), tally, line)
     :withdraw(label) => {
-      place = @find_open(label, line)
+      place = @find_open(label)
       @motions[place.motion].withdraw(place.question, line)
     }
-    :malformed(malformed) => fail Problem { line, message: malformed.message }
+    :malformed(malformed) => fail Mistake.new_error(malformed.message)
   }
 }
 
-fn Meeting.arrive(edit self, name: Str, line: Int) {
+fn Meeting.arrive(edit self, name: Str) {
+  if @room_error is some(line) { fail Mistake.follows(line) }
   if not @room.add(unicode.name_key(name)) {
-    fail Problem { line, message: "{name} arrives, but is already in the room" }
+    fail Mistake.new_error("{name} arrives, but is already in the room")
   }
 }
 
-fn Meeting.leave(edit self, name: Str, line: Int) {
+fn Meeting.leave(edit self, name: Str) {
+  if @room_error is some(line) { fail Mistake.follows(line) }
   if not @room.swap_remove(unicode.name_key(name)) {
-    fail Problem { line, message: "{name} leaves, but isn't in the room" }
+    fail Mistake.new_error("{name} leaves, but isn't in the room")
   }
 }
 
 fn Meeting.amend(edit self, label: Str, parent: Str, change: Change, line: Int) {
-  @check_unused(label, line)
-  place = @find_open(parent, line)
+  @check_unused(label)
+  place = @find_open(parent)
   question = @motions[place.motion].amend(place.question, label, line, change)
   @places[label] = Place { ..place, question }
 }
 
 fn Meeting.vote(edit self, place: Place, tally: Tally, line: Int) {
+  edit motion = @motions[place.motion]
   present = @room.size
-  if tally.total() > present {
-    fail Problem { line, message: "the count adds up to {tally.total()}, with {present} present" }
+  if @room_error is some(error_line) {
+    motion.withhold(line, error_line)
+  } else if tally.total() > present {
+    message = "the count adds up to {tally.total()}, with only {present} present"
+    @problems.push(Problem { line, message })
+    motion.withhold(line, error_line: line)
+  } else {
+    motion.vote(place.question, line, Vote { tally, present }, @rules)
+  }
+}
+
+fn Meeting.check_unused(self, label: Str) {
+  if @places.get(label) is some(place) {
+    first = @motions[place.motion].questions[place.question].line
+    fail Mistake.new_error("the label {label} was already used at line {first}")
   }
 
-  @motions[place.motion].vote(place.question, line, Vote { tally, present }, @rules)
+  if @spoiled_labels.get(label) is some(line) { fail Mistake.follows(line) }
 }
 
-fn Meeting.check_unused(self, label: Str, line: Int) {
-  place = @places.get(label) else return
-  first = @motions[place.motion].questions[place.question].line
-  fail Problem { line, message: "the label {label} was already used at line {first}" }
-}
-
-fn Meeting.find_open(self, label: Str, line: Int) -> Place {
-  place = @places.get(label) else fail Problem { line, message: "{label} hasn't been moved" }
+fn Meeting.find_open(self, label: Str) -> Place {
+  if @spoiled_labels.get(label) is some(line) { fail Mistake.follows(line) }
+  place = @places.get(label) else fail Mistake.new_error("{label} hasn't been moved")
   status = @motions[place.motion].questions[place.question].status
   if status != :open {
-    fail Problem { line, message: "{label} is no longer open ({status.name})" }
+    fail Mistake.new_error("{label} is no longer open ({status.name})")
   }
 
   place
+}
+
+// Reports an entry that couldn't be played, and withholds all that it could have been meant for.
+fn Meeting.recover(edit self, entry: Entry, mistake: Mistake) {
+  error_line = match mistake {
+    :follows(line) => line
+    :new_error(message) => {
+      @problems.push(Problem { line: entry.line, message })
+      entry.line
+    }
+  }
+
+  statement = entry.statement
+  if @room_error is none and statement.may_change_attendance() { @room_error = error_line }
+
+  // Even a label that's known may be a slip for another.
+  for edit motion in @motions[@settled_count..] {
+    if motion.is_open(main_question) { motion.withhold(entry.line, error_line) }
+  }
+
+  @settled_count = @motions.size
+
+  for label in statement.labels() {
+    place = @places.get(label)
+    if place is some(known) { @motions[known.motion].withhold(entry.line, error_line) }
+    if place is none or statement.new_label() == label {
+      _ = @spoiled_labels.get_or_insert(label, error_line)
+    }
+  }
 }

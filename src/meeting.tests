@@ -68,10 +68,51 @@ test "a record that contradicts itself is an error" {
   (line, message) = each(
     ("arrive: ann", "ann arrives, but is already in the room"),
     ("leave: Di", "Di leaves, but isn't in the room"),
-    ("vote M: 2 for, 1 against, 1 abstaining", "the count adds up to 4, with 3 present"),
+    ("vote M: 2 for, 1 against, 1 abstaining", "the count adds up to 4, with only 3 present"),
     ("withdraw A", "A hasn't been moved"),
     ("motion M: Again.", "the label M was already used at line 4"),
-    ("quorum: 2", "this rule is stated twice"),
+    ("quorum: 2", "the quorum was already stated at line 1"),
   )
-  expect held([line]) fails Problem { line: 5, severity: :error, message }
+  outcome = held([line, carry_m])
+  expect outcome.told() == ["5 error: {message}"] and outcome.adopted().is_empty()
+}
+
+const next_motion = "motion N: Thank Ann.\nvote N: 2 for, 0 against"
+
+fn Outcome.error_lines(self) -> List<Int> {
+  @problems.filter(each => each.severity == :error).map(each => each.line)
+}
+
+test "a malformed amendment is reported once, and withholds only what was open" {
+  inner = `amend B to A: strike "x"`
+  outcome = held([`amend A to M: strike "shed`, inner, "withdraw B", carry_a, carry_m, next_motion])
+  expect outcome.told() == ["5 error: a quote isn't closed"]
+  expect outcome.adopted() == ["Thank Ann."]
+}
+
+test "once it's unknown who is in the room, no later vote is trusted" {
+  outcome = held([carry_m, each("leve: Bo", "leave Bo", "leave: Bob"), next_motion, "vote Z: 1"])
+  expect outcome.adopted() == ["Buy a shed."] and outcome.error_lines() == [6, 9]
+}
+
+test "a late entry withholds a motion that was already adopted" {
+  outcome = held([to_barn, carry_m, each(carry_a, "withdraw M", `amend B to M: strike "a"`)])
+  expect outcome.adopted().is_empty() and outcome.error_lines() == [7]
+}
+
+test "an amendment that's written above its motion isn't silently left out" {
+  outcome = held([carry_m, `amend A to N: strike "Ann"`, carry_a, next_motion])
+  expect outcome.adopted() == ["Buy a shed."] and outcome.error_lines() == [6]
+}
+
+test "each reuse of a label is reported, and its votes aren't" {
+  outcome = held([carry_m, "motion M: Two.", carry_m, "motion M: Three.", carry_m, next_motion])
+  expect outcome.adopted() == ["Thank Ann."] and outcome.error_lines() == [6, 8]
+}
+
+test "nothing is judged without both rules, but malformed lines are still reported" {
+  outcome = hold(markup.parse("#\nquorum: none\narrive: Ann, Bo\n{next_motion}\nlunch"))
+  expect outcome.motions.is_empty() and outcome.error_lines() == [1, 2, 6]
+  expect outcome.told()[0] == `1 error: the minutes need a line "majority: SHARE"`
+  expect hold([]).error_lines() == [1, 1]
 }

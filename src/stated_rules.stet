@@ -1,0 +1,37 @@
+// Finds the quorum and the majority, which hold for the whole file wherever they're stated.
+import ./markup { Entry, Keyword, Statement }
+import ./problem { Problem }
+import ./voting { Rules }
+
+// Returns none unless each rule is stated once, and can be read. A malformed line isn't added to
+// the problems here, since it's reported with the others.
+pub fn find(entries: [Entry], edit problems: List<Problem>) -> Rules? {
+  quorum = only_statement(entries, :quorum, edit problems)
+  majority = only_statement(entries, :majority, edit problems)
+  (some(:quorum(fewest)), some(:majority(needed))) = (quorum, majority) else return none
+  Rules { quorum: fewest, majority: needed }
+}
+
+fn only_statement(entries: [Entry], rule: Keyword, edit problems: List<Problem>) -> Statement? {
+  stated = entries.filter(entry => states(entry.statement, rule))
+  first = stated.first() else {
+    problems.push(Problem { line: 1, message: "the minutes need a line \"{rule.form}\"" })
+    return none
+  }
+
+  for again in stated[1..] {
+    message = "the {rule.name} was already stated at line {first.line}"
+    problems.push(Problem { line: again.line, message })
+  }
+
+  if stated.size == 1 { first.statement } else { none }
+}
+
+fn states(statement: Statement, rule: Keyword) -> Bool {
+  match statement {
+    :quorum(_) => rule == :quorum
+    :majority(_) => rule == :majority
+    :malformed(malformed) => malformed.keyword == rule
+    else => false
+  }
+}
