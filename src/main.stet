@@ -5,13 +5,15 @@ import ./markup
 import ./meeting
 import ./problem { Problem }
 import ./report
+import ./tracing
 
 // Prints the resolutions that a meeting adopted, in their final wording.
 data Options {
   file: cli.FileOrDash,  // the minutes, or - for standard input
+  show_trace: Bool,      // first show how each motion changed, line by line
 }
 
-Options is cli.Cli { file as "FILE" }
+Options is cli.Cli { file as "FILE", show_trace as "-t --trace" }
 
 fn read_minutes(file: cli.FileOrDash) -> List<u8> {
   input = io.reader_or_stdin(file.path())
@@ -28,7 +30,10 @@ fn main() -> u8 {
   minutes = read_minutes(options.file) catch e { return io.report(2, "minutes: {e}") }
   outcome = meeting.hold(markup.parse(minutes))
   for found in outcome.problems { print_problem(options.file, found) }
-  io.write_stdout(report.render(outcome)) catch e {
+
+  var blocks: List<Text> = if options.show_trace { outcome.motions.map(tracing.render) } else { [] }
+  blocks.push(report.render(outcome))
+  io.write_stdout(blocks.join("\n")) catch e {
     return io.report(3, "minutes: output was lost: {e}")
   }
 

@@ -58,6 +58,19 @@ test "an error exits with 1, and the output says that it's incomplete" with scen
   })
 }
 
+test "the trace comes before the resolutions" with scenarios {
+  stdout = """
+    Trace of M (adopted)
+      line 4  M moved: Go.
+      line 5  M carried (3 for, 0 against; 3 present)
+
+    Resolution M (line 5: 3 for, 0 against; 3 present)
+      Go.
+
+    """
+  expect_run("--trace in", "motion M: Go.\nvote M: 3 for, 0 against", CommandResult { stdout })
+}
+
 test "a file that can't be read exits with 2" with scenarios {
   stderr = "minutes: \"x\": no such file or folder\n"
   expect_run("x", "", CommandResult { exit_code: 2, stderr })
