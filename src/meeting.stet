@@ -103,6 +103,11 @@ fn Meeting.amend(edit self, label: Str, parent: Str, change: Change, line: Int) 
 }
 
 fn Meeting.vote(edit self, place: Place, tally: Tally, line: Int) {
+  // Whatever the count says, it's the room that makes a quorum.
+  claim if @room.size < @rules.quorum {
+    every i, motion in old @motions { @motions[i].questions == motion.questions }
+  }
+
   edit motion = @motions[place.motion]
   present = @room.size
   if @room_error is some(error_line) {

@@ -73,10 +73,30 @@ pub fn Motion.is_open(self, question: Size) -> Bool {
   question < @questions.size and @questions[question].status == :open
 }
 
+spec fn same_wording(before: [Question], after: [Question]) -> Bool {
+  after.size >= before.size and every i in 0..before.size { after[i].wording == before[i].wording }
+}
+
+spec fn adopts_nothing(before: [Question], after: [Question]) -> Bool {
+  every i in 0..after.size {
+    if after[i].status == :adopted { i < before.size and before[i].status == :adopted }
+  }
+}
+
+// Whether `after` is `before` with the change made at the one place that it names.
+spec fn is_amended(before: [Word], change: Change, after: [Word]) -> Bool {
+  any span: Span {
+    span.end <= before.size
+      and change.names(before, span.start, span.end)
+      and after == before[..span.start] + change.added() + before[span.end..]
+  }
+}
+
 // Moves an amendment, and returns its index. Its words aren't looked for until it's decided, since
 // other amendments may change the parent first.
 pub fn Motion.amend(edit self, parent: Size, label: Str, line: Int, change: Change) -> Size {
   require @is_open(parent)
+  claim same_wording(old @questions, @questions) and adopts_nothing(old @questions, @questions)
 
   question = @questions.size
   amends = Amends { parent, action: change.action }
@@ -88,6 +108,30 @@ pub fn Motion.amend(edit self, parent: Size, label: Str, line: Int, change: Chan
 
 pub fn Motion.vote(edit self, question: Size, line: Int, vote: Vote, rules: Rules) {
   require @is_open(question)
+  spec before = old @questions
+  spec is_carried = vote.present >= rules.quorum and rules.majority.is_reached_by(vote)
+
+  claim @questions.size == before.size
+  claim if vote.present < rules.quorum { @questions == before }
+  claim if not is_carried {
+    same_wording(before, @questions) and adopts_nothing(before, @questions)
+  }
+
+  // A motion that's carried is adopted as it stands.
+  claim if is_carried and before[question].amends is none {
+    @questions[question].status == :adopted and same_wording(before, @questions)
+  }
+
+  // An amendment that's carried rewrites its parent as it stands now, and nothing else.
+  claim if is_carried and before[question].proposal() is some((parent, change)) {
+    if change.fits(before[parent].wording) {
+      @questions[question].status == :adopted
+        and is_amended(before[parent].wording, change, @questions[parent].wording)
+        and every i in 0..before.size { i == parent or @questions[i].wording == before[i].wording }
+    } else {
+      @is_withheld and same_wording(before, @questions)
+    }
+  }
 
   verdict = rules.judge(vote)
   @history.push(Event { line, question, kind: :voted(vote, verdict) })
@@ -107,6 +151,7 @@ pub fn Motion.vote(edit self, question: Size, line: Int, vote: Vote, rules: Rule
 
 pub fn Motion.withdraw(edit self, question: Size, line: Int) {
   require @is_open(question)
+  claim same_wording(old @questions, @questions) and adopts_nothing(old @questions, @questions)
 
   @history.push(Event { line, question, kind: :withdrawn })
   @close(question, line, :withdrawn)
@@ -154,6 +199,11 @@ fn excerpt(text: [Word], span: Span, change: Change) -> Excerpt {
 // Closes a question, and lapses all that's still open below it. Amendments nest to any depth, so
 // this doesn't recurse.
 fn Motion.close(edit self, question: Size, line: Int, status: Status) {
+  require status != :open
+  claim @questions.size == (old @questions).size and same_wording(old @questions, @questions)
+  claim @questions[question].status == status
+  claim if status != :adopted { adopts_nothing(old @questions, @questions) }
+
   @questions[question].status = status
   var closed: List<Size> = [question]
   while closed.pop() is some(parent) {
