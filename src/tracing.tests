@@ -1,5 +1,8 @@
+import random
 import ./markup
 import ./meeting
+
+const sample: [u8] = embed "../examples/allotments.txt"
 
 // The lines that are given begin at line 4.
 fn traced(business: Str) -> Text {
@@ -72,4 +75,21 @@ test "a withheld motion's trace stops at the error" {
       line 6  M withheld, because of the error at line 5
 
     """
+}
+
+test "no damage to a file makes the program panic" (seed: u64, bytes: List<u8>) {
+  var rng = random.new(seed)
+  var file = copy sample
+  for byte in bytes.first_items(4) {
+    at = rng.below(file.size)
+    match rng.below(3) {
+      0 => file[at] = byte
+      1 => file[at] = file[rng.below(file.size)]
+      else => _ = file.remove(at)
+    }
+  }
+
+  outcome = meeting.hold(markup.parse(file))
+  for motion in outcome.motions { expect render(motion).starts_with("Trace of ") }
+  expect report.render(outcome).contains("INCOMPLETE") == (outcome.error_count() > 0)
 }
