@@ -26,5 +26,6 @@ test "words that appear twice are ambiguous, even if they overlap" {
   expect amended("very very very big", :strike, "very very") fails :ambiguous(_)
 }
 
+expect amended("Wait ... and see", :strike, "... and see") == "Wait"
 expect amended("shed", :strike, "a big shed") fails :missing(_)
 expect amended("Buy it.", :strike, "Buy it.") fails :leaves_nothing

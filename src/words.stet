@@ -28,7 +28,10 @@ pub fn split(text: Str) -> List<Word> {
       or (at == 0 and piece.chars.all(is_closing))
       or (at == pieces.size - 1 and piece.chars.all(is_opening))
     if not has_neighbor {
-      words.push(Word { text: piece })
+      for i, mark in piece.char_list() {
+        words.push(Word { text: "{mark}", spacing: if i == 0 { :apart } else { :joins_previous } })
+      }
+
       continue
     }
 
