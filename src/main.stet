@@ -34,6 +34,7 @@ fn main() -> u8 {
   var blocks: List<Text> = if options.show_trace { outcome.motions.map(tracing.render) } else { [] }
   blocks.push(report.render(outcome))
   io.write_stdout(blocks.join("\n")) catch e {
+    if e.reason is :closed { return 141 }  // The reader has had enough, as with `| head`.
     return io.report(3, "minutes: output was lost: {e}")
   }
 

@@ -1,4 +1,4 @@
-import server/scenarios { CommandResult, run_command }
+import server/scenarios { CommandResult, run_command, start_command }
 
 const opening = "quorum: 3\nmajority: simple\narrive: Ann, Bo, Cy\n"
 
@@ -74,6 +74,14 @@ test "the trace comes before the resolutions" with scenarios {
 test "a file that can't be read exits with 2" with scenarios {
   stderr = "minutes: \"x\": no such file or folder\n"
   expect_run("x", "", CommandResult { exit_code: 2, stderr })
+}
+
+test "a reader that goes away ends the command with 141" with scenarios {
+  scenarios.run(main, autostart: false, files: [("in", opening)], () => {
+    process = start_command("in")
+    process.close_output()
+    expect process.wait_for_exit(1m) == 141
+  })
 }
 
 test "a dash reads standard input" with scenarios {
