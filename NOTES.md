@@ -21,3 +21,23 @@
    amendments to it.
 6. A malformed line is reported by its number, and no resolution that it could have changed is
    printed.
+
+## Other rules
+- Members who are present but don't vote count toward the quorum. A count may add up to fewer than
+  are present. One that adds up to more is an error, even if there's no quorum.
+- A vote with nobody in favor is lost, whatever the majority. There's no casting vote.
+- Moving and withdrawing need no quorum, and open questions may be decided in any order.
+- A question that has been decided or withdrawn can't be reopened. Move it again under a new label.
+- A motion that's still open when the minutes end gets a warning, and isn't adopted.
+- An amendment that would strike every word of its parent is reported like one whose words are missing.
+- The quorum and the majority hold for the whole file, wherever they're stated. A missing one is
+  reported at line 1.
+- Names are compared without regard to case or spacing, so two members with one name need telling
+  apart. Commas and line breaks separate names, and "and", "&" or ";" in a list is an error.
+- Keywords are in lower case, and labels are compared exactly.
+- Words are separated by spaces. Brackets, double quotes and sentence punctuation at a word's edge
+  can be amended apart from it, but apostrophes, hyphens and currency signs can't.
+- A resolution is printed as one paragraph, with single spaces and composed accents (NFC).
+- A control character other than a tab, or a mark that changes the direction of text, is an error,
+  even in a comment.
+- A motion whose own line is in error has no trace, and isn't named in the list of those withheld.
