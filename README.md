@@ -95,8 +95,8 @@ amendment that couldn't be read. So mending one error may uncover another.
 ## What's proved and what's tested
 
 Proved, for every call that returns:
-- A vote is rejected exactly when fewer than the quorum are present, and carried exactly when it has
-  the quorum and the stated majority. Nothing passes that nobody voted for.
+- A vote that's judged is rejected exactly when fewer than the quorum are present, and carried
+  exactly when it has the quorum and the stated majority. Nothing passes that nobody voted for.
 - A vote that's taken with too few in the room changes no wording, and closes no question.
 - A change is made exactly when the words that it names appear once (unless it would strike every
   word), and it leaves all other words as they were.

@@ -174,6 +174,11 @@ pub fn Motion.adjourn(edit self, line: Int) {
 
 // Returns an amendment's parent, and the change that it now proposes.
 pub fn Question.proposal(self) -> (Size, Change)? {
+  claim (result is none) == (@amends is none)
+  claim if result is some((parent, change)) and @amends is some(stated) {
+    parent == stated.parent and change.action == stated.action and change.wording == @wording
+  }
+
   amends = try @amends
   (amends.parent, Change { action: amends.action, wording: @wording })
 }
