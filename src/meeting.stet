@@ -102,10 +102,26 @@ fn Meeting.amend(edit self, label: Str, parent: Str, change: Change, line: Int) 
   @places[label] = Place { ..place, question }
 }
 
+// Lets a claim name what a vote makes of a motion, which the claims of `Motion.vote` describe.
+fn after_vote(take motion: Motion, question: Size, line: Int, vote: Vote, rules: Rules) -> Motion {
+  motion.vote(question, line, vote, rules)
+  motion
+}
+
 fn Meeting.vote(edit self, place: Place, tally: Tally, line: Int) {
+  spec before = (old @motions)[place.motion]
+
   // Whatever the count says, it's the room that makes a quorum.
   claim if @room.size < @rules.quorum {
     every i, motion in old @motions { @motions[i].questions == motion.questions }
+  }
+
+  // The majority is judged by the room too. A count that can't be judged decides nothing.
+  claim if @room_error is none and tally.total() <= @room.size {
+    @motions[place.motion]
+      == after_vote(before, place.question, line, Vote { tally, present: @room.size }, @rules)
+  } else {
+    @motions[place.motion].is_withheld and @motions[place.motion].questions == before.questions
   }
 
   edit motion = @motions[place.motion]

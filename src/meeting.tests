@@ -29,6 +29,19 @@ test "the quorum is judged by who is in the room at each vote" {
   ]
 }
 
+test "a majority of members present is judged by all who are in the room" {
+  (in_favor, expected): (Int, List<Text>) = each((3, []), (4, ["Go."]))
+  minutes = """
+    quorum: 3
+    majority: more than 1/2 of members present
+    arrive: Ann, Bo, Cy, Di, Ed, Flo, Gus
+    motion M: Go.
+    vote M: {in_favor} for, 0 against
+    """
+  outcome = hold(markup.parse(minutes))
+  expect outcome.adopted() == expected and outcome.problems.is_empty()
+}
+
 test "a rejected vote can be taken again" {
   outcome = held([to_barn, "leave: Bo", carry_a, "arrive: Bo", carry_a, carry_m])
   expect outcome.adopted() == ["Buy a barn."]
