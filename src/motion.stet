@@ -54,8 +54,18 @@ pub type Motion {
   // An error may have changed the outcome. Later entries are still played, to find more errors.
   pub readonly is_withheld: Bool = false,
 }
+  // Nothing that happens later makes a withheld motion trusted again.
+  claim every method {
+    if old @is_withheld { @is_withheld }
+  }
+
+  // A question keeps its label, its line, its parent and its action.
+  claim every method { same_questions(old @questions, @questions) }
 
 pub fn Motion.new(label: Str, line: Int, wording: [Word]) -> Motion {
+  claim result.questions.size == 1 and not result.is_withheld
+  claim result.main().is_moved(label, line, wording) and result.main().amends is none
+
   Motion {
     questions: [Question { label, line, wording }],
     history: [Event { line, question: main_question, kind: :moved(wording) }],
@@ -73,6 +83,17 @@ pub fn Motion.is_open(self, question: Size) -> Bool {
   question < @questions.size and @questions[question].status == :open
 }
 
+// Whether this is an open question, just as it was moved.
+pub spec fn Question.is_moved(self, label: Str, line: Int, wording: [Word]) -> Bool {
+  @status == :open and @label == label and @line == line and @wording == wording
+}
+
+spec fn same_questions(before: [Question], after: [Question]) -> Bool {
+  after.size >= before.size and every i, was in before {
+    after[i].label == was.label and after[i].line == was.line and after[i].amends == was.amends
+  }
+}
+
 spec fn same_wording(before: [Question], after: [Question]) -> Bool {
   after.size >= before.size and every i in 0..before.size { after[i].wording == before[i].wording }
 }
@@ -83,12 +104,26 @@ spec fn adopts_nothing(before: [Question], after: [Question]) -> Bool {
   }
 }
 
+// Whether one question was given a status, and no other's changed except by lapsing.
+spec fn closes_one(before: [Question], after: [Question], question: Size, status: Status) -> Bool {
+  question < after.size == before.size
+    and after[question].status == status
+    and every i, was in before {
+      i == question
+        or after[i].status == was.status
+        or (was.status == :open and after[i].status == :lapsed)
+    }
+}
+
 // Whether `after` is `before` with the change made at the one place that it names.
 spec fn is_amended(before: [Word], change: Change, after: [Word]) -> Bool {
   any span: Span {
     span.end <= before.size
       and change.names(before, span.start, span.end)
-      and after == before[..span.start] + change.added() + before[span.end..]
+      and after
+        == before[..span.start]
+          + (if change.action is :strike { [] } else { change.wording })
+          + before[span.end..]
   }
 }
 
@@ -97,6 +132,13 @@ spec fn is_amended(before: [Word], change: Change, after: [Word]) -> Bool {
 pub fn Motion.amend(edit self, parent: Size, label: Str, line: Int, change: Change) -> Size {
   require @is_open(parent)
   claim same_wording(old @questions, @questions) and adopts_nothing(old @questions, @questions)
+  claim every i, was in old @questions { @questions[i].status == was.status }
+  claim @is_withheld == old @is_withheld
+
+  // There's one new question, with the parent, the action and the wording that were given.
+  claim result == (old @questions).size and @questions.size == result + 1
+  claim @questions[result].is_moved(label, line, change.wording)
+  claim @questions[result].amends == Amends { parent, action: change.action }
 
   question = @questions.size
   amends = Amends { parent, action: change.action }
@@ -117,21 +159,30 @@ pub fn Motion.vote(edit self, question: Size, line: Int, vote: Vote, rules: Rule
     same_wording(before, @questions) and adopts_nothing(before, @questions)
   }
 
+  claim if vote.present >= rules.quorum and not is_carried {
+    closes_one(before, @questions, question, :defeated)
+  }
+
   // A motion that's carried is adopted as it stands.
   claim if is_carried and before[question].amends is none {
-    @questions[question].status == :adopted and same_wording(before, @questions)
+    closes_one(before, @questions, question, :adopted) and same_wording(before, @questions)
   }
 
   // An amendment that's carried rewrites its parent as it stands now, and nothing else.
   claim if is_carried and before[question].proposal() is some((parent, change)) {
     if change.fits(before[parent].wording) {
-      @questions[question].status == :adopted
+      closes_one(before, @questions, question, :adopted)
         and is_amended(before[parent].wording, change, @questions[parent].wording)
         and every i in 0..before.size { i == parent or @questions[i].wording == before[i].wording }
     } else {
-      @is_withheld and same_wording(before, @questions)
+      closes_one(before, @questions, question, :unapplied)
+        and @is_withheld
+        and same_wording(before, @questions)
     }
   }
+
+  // No other vote withholds the motion.
+  claim @is_withheld == (old @is_withheld or @questions[question].status == :unapplied)
 
   verdict = rules.judge(vote)
   @history.push(Event { line, question, kind: :voted(vote, verdict) })
@@ -152,12 +203,16 @@ pub fn Motion.vote(edit self, question: Size, line: Int, vote: Vote, rules: Rule
 pub fn Motion.withdraw(edit self, question: Size, line: Int) {
   require @is_open(question)
   claim same_wording(old @questions, @questions) and adopts_nothing(old @questions, @questions)
+  claim closes_one(old @questions, @questions, question, :withdrawn)
+  claim @is_withheld == old @is_withheld
 
   @history.push(Event { line, question, kind: :withdrawn })
   @close(question, line, :withdrawn)
 }
 
 pub fn Motion.withhold(edit self, line: Int, error_line: Int) {
+  claim @is_withheld and @questions == old @questions
+
   if @is_withheld { return }
 
   @is_withheld = true
@@ -166,6 +221,10 @@ pub fn Motion.withhold(edit self, line: Int, error_line: Int) {
 
 // Closes the motion if it's still open when the minutes end.
 pub fn Motion.adjourn(edit self, line: Int) {
+  claim same_wording(old @questions, @questions) and adopts_nothing(old @questions, @questions)
+  claim @is_withheld == old @is_withheld
+  claim if not (old self).is_open(main_question) { self == old self }
+
   if @is_withheld or not @is_open(main_question) { return }
 
   @history.push(Event { line, question: main_question, kind: :undecided })
@@ -206,7 +265,7 @@ fn excerpt(text: [Word], span: Span, change: Change) -> Excerpt {
 fn Motion.close(edit self, question: Size, line: Int, status: Status) {
   require status != :open
   claim @questions.size == (old @questions).size and same_wording(old @questions, @questions)
-  claim @questions[question].status == status
+  claim closes_one(old @questions, @questions, question, status)
   claim if status != :adopted { adopts_nothing(old @questions, @questions) }
 
   @questions[question].status = status
