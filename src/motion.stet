@@ -54,6 +54,30 @@ pub type Motion {
   // An error may have changed the outcome. Later entries are still played, to find more errors.
   pub readonly is_withheld: Bool = false,
 }
+  claim is_tree(@questions)
+
+  // An amendment can't stay open once its parent is closed, and doesn't lapse until then.
+  claim every each in @questions {
+    if each.amends is some(amends) {
+      if @questions[amends.parent].status == :open {
+        each.status != :lapsed
+      } else {
+        each.status != :open
+      }
+    } else {
+      each.status != :lapsed
+    }
+  }
+
+  // What has been decided is never reworded, reopened or decided again.
+  claim every method {
+    every i, was in old @questions {
+      if was.status != :open {
+        @questions[i].status == was.status and @questions[i].wording == was.wording
+      }
+    }
+  }
+
   // Nothing that happens later makes a withheld motion trusted again.
   claim every method {
     if old @is_withheld { @is_withheld }
@@ -81,6 +105,23 @@ pub fn Motion.parent_of(self, amendment: Size) -> read Question {
 
 pub fn Motion.is_open(self, question: Size) -> Bool {
   question < @questions.size and @questions[question].status == :open
+}
+
+// Whether each question but the first has an earlier parent, which lists just its own amendments.
+spec fn is_tree(questions: [Question]) -> Bool {
+  questions.size > main_question
+    and every i, each in questions {
+      if each.amends is some(amends) {
+        amends.parent < i and questions[amends.parent].amendments.has(i)
+      } else {
+        i == main_question
+      }
+    }
+    and every i, each in questions {
+      every inner in each.amendments {
+        inner < questions.size and questions[inner].amends is some(amends) and amends.parent == i
+      }
+    }
 }
 
 // Whether this is an open question, just as it was moved.
@@ -189,7 +230,7 @@ pub fn Motion.vote(edit self, question: Size, line: Int, vote: Vote, rules: Rule
   match verdict {
     :no_quorum => {}
     :lost => @close(question, line, :defeated)
-    :carried if @misfit(question) is not none => {
+    :carried if find_misfit(@questions, question) is not none => {
       @close(question, line, :unapplied)
       @withhold(line, error_line: @questions[question].line)
     }
@@ -243,6 +284,8 @@ pub fn Question.proposal(self) -> (Size, Change)? {
 }
 
 fn Motion.rewrite_parent(edit self, question: Size, line: Int) {
+  proved require @is_open(question)
+
   (parent, change) = @questions[question].proposal() else return
   before = copy @questions[parent].wording
   span = change.apply(edit @questions[parent].wording) catch _ { panic("the change fits") }
@@ -260,10 +303,22 @@ fn excerpt(text: [Word], span: Span, change: Change) -> Excerpt {
   }
 }
 
+// Whether `closed` lists closed questions, among them all that still have an open amendment.
+spec fn lapses_left(questions: [Question], closed: [Size]) -> Bool {
+  every i in closed { i < questions.size and questions[i].status != :open }
+    and every each in questions {
+      if each.status == :open and each.amends is some(amends) {
+        amends.parent < questions.size
+          and (questions[amends.parent].status == :open or closed.has(amends.parent))
+      }
+    }
+}
+
 // Closes a question, and lapses all that's still open below it. Amendments nest to any depth, so
 // this doesn't recurse.
 fn Motion.close(edit self, question: Size, line: Int, status: Status) {
   require status != :open
+  proved require @is_open(question) and status != :lapsed
   claim @questions.size == (old @questions).size and same_wording(old @questions, @questions)
   claim closes_one(old @questions, @questions, question, status)
   claim if status != :adopted { adopts_nothing(old @questions, @questions) }
@@ -271,12 +326,19 @@ fn Motion.close(edit self, question: Size, line: Int, status: Status) {
   @questions[question].status = status
   var closed: List<Size> = [question]
   while closed.pop() is some(parent) {
+    invariant lapses_left(@questions, closed)
+
     is_adopted = @questions[parent].status == :adopted
-    if not is_adopted and @misfit(parent) is some(misfit) {
+    if not is_adopted and find_misfit(@questions, parent) is some(misfit) {
       @history.push(Event { line, question: parent, kind: :misfit(misfit) })
     }
 
-    for inner in copy @questions[parent].amendments {
+    for at, inner in copy @questions[parent].amendments {
+      invariant lapses_left(@questions, closed + [parent])
+      invariant every done in @questions[parent].amendments[..at] {
+        @questions[done].status != :open
+      }
+
       if @questions[inner].status == :open {
         @questions[inner].status = :lapsed
         @history.push(Event { line, question: inner, kind: :lapsed })
@@ -288,8 +350,8 @@ fn Motion.close(edit self, question: Size, line: Int, status: Status) {
   }
 }
 
-fn Motion.misfit(self, question: Size) -> Misfit? {
-  (parent, change) = try @questions[question].proposal()
-  _ = change.locate(@questions[parent].wording) catch misfit { return misfit }
+fn find_misfit(questions: [Question], question: Size) -> Misfit? {
+  (parent, change) = try questions[question].proposal()
+  _ = change.locate(questions[parent].wording) catch misfit { return misfit }
   none
 }
