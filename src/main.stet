@@ -25,7 +25,32 @@ fn print_problem(file: cli.FileOrDash, found: Problem) {
   io.print_error("{name}:{found.line}: {found.severity.name}: {found.message}")
 }
 
+spec fn is_output(output: [u8], outcome: meeting.Outcome, show_trace: Bool) -> Bool {
+  if show_trace {
+    output == (outcome.motions.map(tracing.render) + [report.render(outcome)]).join("\n")
+  } else {
+    output == report.render(outcome).bytes
+  }
+}
+
 fn main() -> u8 {
+  claim never uses Stdout except [io.write_stdout, cli.read, cli.report]
+  claim io.write_stdout.calls.size <= 1
+
+  // What's printed is the report on the file that was named, after the traces if they're asked for.
+  claim before io.write_stdout(output) {
+    last cli.read<Options>(_, _, _, _, _) returned options
+      and last read_minutes(file) returned minutes
+      and identical(file, options.file)
+      and is_output(output, meeting.hold(markup.parse(minutes)), options.show_trace)
+  }
+
+  // Minutes that were read only end in success if they have no error, and the report was written.
+  claim result != 0 or read_minutes never called or io.write_stdout returned _
+  claim every meeting.hold(_) returned outcome {
+    result != 0 or outcome.problems.all(each => each.severity != :error)
+  }
+
   options = cli.read<Options>("minutes") catch e { return cli.report(e) }
   minutes = read_minutes(options.file) catch e { return io.report(2, "minutes: {e}") }
   outcome = meeting.hold(markup.parse(minutes))

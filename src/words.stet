@@ -52,9 +52,22 @@ pub fn gap(left: [Word], right: [Word]) -> Str {
   if last.spacing == :joins_next or first.spacing == :joins_previous { "" } else { " " }
 }
 
+// Every word in order, with one space between two unless either leans on the other.
+pub spec fn spelled(words: [Word]) -> [u8] {
+  last = words.last() else return []
+  rest = words[..words.size - 1]
+  previous = rest.last() else return last.text.bytes
+  is_apart = previous.spacing != :joins_next and last.spacing != :joins_previous
+  spelled(rest) + (if is_apart { [' '] } else { [] }) + last.text.bytes
+}
+
 pub fn join(words: [Word]) -> Text {
+  claim result == spelled(words)
+
   var text = ""
   for at, word in words {
+    invariant text == spelled(words[..at])
+
     text.add(gap(words[..at], words[at..]))
     text.add(word.text)
   }
