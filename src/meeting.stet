@@ -2,7 +2,7 @@
 import unicode
 import ./change { Change }
 import ./markup { Entry }
-import ./motion { Motion, main_question }
+import ./motion { Amends, Motion, main_question }
 import ./problem { Problem }
 import ./stated_rules
 import ./voting { Rules, Tally, Vote }
@@ -29,6 +29,33 @@ type Meeting {
 
   // The motions before this index are all closed or withheld.
   settled_count: Size = 0,
+}
+  claim @settled_count <= @motions.size
+  claim every i in 0..@settled_count { is_settled(@motions[i]) }
+
+  // A label leads to the question that was moved under it.
+  claim every label, place in @places {
+    place.motion < @motions.size
+      and place.question < @motions[place.motion].questions.size
+      and @motions[place.motion].questions[place.question].label == label
+  }
+
+  claim every method { @rules == old @rules }
+
+  // No motion is lost, and one that's withheld stays so.
+  claim every method {
+    @motions.size >= (old @motions).size and every i, was in old @motions {
+      if was.is_withheld { @motions[i].is_withheld }
+    }
+  }
+
+spec fn is_settled(motion: Motion) -> Bool {
+  motion.is_withheld or motion.questions[main_question].status != :open
+}
+
+// Whether every motion but this one is as it was.
+spec fn only_changes(before: [Motion], after: [Motion], motion: Int) -> Bool {
+  after.size == before.size and every i, was in before { i == motion or after[i] == was }
 }
 
 // Why an entry can't be played: a fault of its own, or an error that has been reported already.
@@ -60,7 +87,41 @@ pub fn hold(entries: [Entry]) -> Outcome {
   Outcome { motions: meeting.motions, problems: problems.sorted_by(each => each.line) }
 }
 
+// Whether an entry has had its effect on the question that it names, and on no other motion.
+spec fn Meeting.plays_into(self, after: [Motion], entry: Entry) -> Bool {
+  match entry.statement {
+    :quorum(_) | :majority(_) | :arrive(_) | :leave(_) => after == @motions
+    :motion(label, wording) => after.size == @motions.size + 1
+      and after[..@motions.size] == @motions
+      and after[@motions.size].questions.size == 1
+      and after[@motions.size].questions[main_question].is_moved(label, entry.line, wording)
+    :amend(label, parent, change) => @places.get(parent) is some(place)
+      and only_changes(@motions, after, place.motion)
+      and after[place.motion].questions.last() is some(moved)
+      and moved.is_moved(label, entry.line, change.wording)
+      and moved.amends == Amends { parent: place.question, action: change.action }
+    :vote(label, _) =>
+      @places.get(label) is some(place) and only_changes(@motions, after, place.motion)
+    :withdraw(label) => @places.get(label) is some(place)
+      and only_changes(@motions, after, place.motion)
+      and after[place.motion].questions[place.question].status == :withdrawn
+    :malformed(_) => false
+  }
+}
+
 fn Meeting.enter(edit self, entry: Entry) {
+  claim if fails { @motions == old @motions } else { (old self).plays_into(@motions, entry) }
+
+  // A vote is taken on the question that it names, with its own count.
+  claim before Meeting.vote(_, place, tally, line) {
+    entry.statement is :vote(label, counted)
+      and (old @places).get(label) == place
+      and tally == counted
+      and line == entry.line
+  }
+
+  claim if succeeds and entry.statement is :vote(_, _) { Meeting.vote called }
+
   line = entry.line
   match entry.statement {
     :quorum(_) | :majority(_) => {}
@@ -159,6 +220,17 @@ fn Meeting.find_open(self, label: Str) -> Place {
 
 // Reports an entry that couldn't be played, and withholds all that it could have been meant for.
 fn Meeting.recover(edit self, entry: Entry, mistake: Mistake) {
+  claim @motions.size == (old @motions).size
+  claim every i, was in old @motions { @motions[i].questions == was.questions }
+  claim if mistake is :new_error(message) {
+    @problems == old @problems + [Problem { line: entry.line, severity: :error, message }]
+  }
+
+  claim every motion in @motions { is_settled(motion) }
+  claim every label in entry.statement.labels() {
+    if @places.get(label) is some(place) { @motions[place.motion].is_withheld }
+  }
+
   error_line = match mistake {
     :follows(line) => line
     :new_error(message) => {
