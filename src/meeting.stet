@@ -1,7 +1,7 @@
 // Plays the entries in order: who is in the room, and what is moved and decided.
 import unicode
 import ./change { Change }
-import ./markup { Entry }
+import ./markup { Entry, Statement }
 import ./motion { Amends, Motion, main_question }
 import ./problem { Problem }
 import ./stated_rules
@@ -61,7 +61,47 @@ spec fn only_changes(before: [Motion], after: [Motion], motion: Int) -> Bool {
 // Why an entry can't be played: a fault of its own, or an error that has been reported already.
 type Mistake = new_error(message: Text) | follows(error_line: Int)
 
+// The number of arrivals, less the number of departures.
+spec fn head_count(entries: [Entry]) -> Int { entries.sum(entry => net_arrivals(entry.statement)) }
+
+spec fn net_arrivals(statement: Statement) -> Int {
+  match statement {
+    :arrive(names) => names.size
+    :leave(names) => -names.size
+    else => 0
+  }
+}
+
+// Whether this is a vote on the label that has the quorum and the majority, with so many present.
+spec fn carries(statement: Statement, label: Str, present: Int, rules: Rules) -> Bool {
+  statement is :vote(named, tally)
+    and named == label
+    and Size.of(present) is some(in_room)
+    and in_room >= rules.quorum
+    and in_room >= tally.total()
+    and rules.majority.is_reached_by(Vote { tally, present: in_room })
+}
+
+// Whether each adopted question, at any depth, was carried by one of the first `count` entries.
+spec fn are_carried(motions: [Motion], entries: [Entry], count: Int, rules: Rules) -> Bool {
+  0 <= count <= entries.size and every motion in motions {
+    every question in motion.questions {
+      if question.status == :adopted {
+        any at in 0..count {
+          carries(entries[at].statement, question.label, head_count(entries[..at]), rules)
+        }
+      }
+    }
+  }
+}
+
 pub fn hold(entries: [Entry]) -> Outcome {
+  // Nothing is adopted unless the minutes record a vote that passes by their own rules.
+  claim result.motions.is_empty() or any rules: Rules {
+    stated_rules.are_stated(entries, rules)
+      and are_carried(result.motions, entries, entries.size, rules)
+  }
+
   var problems = List<Problem>()
   rules = stated_rules.find(entries, edit problems) else {
     for entry in entries {
@@ -74,17 +114,24 @@ pub fn hold(entries: [Entry]) -> Outcome {
   }
 
   var meeting = Meeting { rules }
-  for entry in entries {
+  for at, entry in entries {
+    invariant meeting.rules == rules
+    invariant if meeting.room_error is none { meeting.room.size == head_count(entries[..at]) }
+    invariant are_carried(meeting.motions, entries, at, rules)
+
     meeting.enter(entry) catch mistake { meeting.recover(entry, mistake) }
   }
 
   problems.append(meeting.problems)
-  for edit motion in meeting.motions {
+  var motions = take meeting.motions
+  for edit motion in motions {
+    invariant are_carried(motions, entries, entries.size, rules)
+
     motion.adjourn(entries[entries.size - 1].line)
     problems.append(problem.in_history(motion, rules))
   }
 
-  Outcome { motions: meeting.motions, problems: problems.sorted_by(each => each.line) }
+  Outcome { motions, problems: problems.sorted_by(each => each.line) }
 }
 
 // Whether an entry has had its effect on the question that it names, and on no other motion.
@@ -111,6 +158,25 @@ spec fn Meeting.plays_into(self, after: [Motion], entry: Entry) -> Bool {
 
 fn Meeting.enter(edit self, entry: Entry) {
   claim if fails { @motions == old @motions } else { (old self).plays_into(@motions, entry) }
+  claim @room_error == old @room_error
+  claim if succeeds {
+    @room.size == (old @room).size + net_arrivals(entry.statement)
+  }
+
+  claim if entry.statement is not :arrive(_) | :leave(_) { identical(@room, old @room) }
+
+  // Only a vote on a question adopts it, and only while it's known who is in the room.
+  claim every m, motion in @motions {
+    every q, question in motion.questions {
+      if question.status == :adopted {
+        (m < (old @motions).size
+            and q < (old @motions)[m].questions.size
+            and (old @motions)[m].questions[q].status == :adopted
+            and (old @motions)[m].questions[q].label == question.label)
+          or (@room_error is none and carries(entry.statement, question.label, @room.size, @rules))
+      }
+    }
+  }
 
   // A vote is taken on the question that it names, with its own count.
   claim before Meeting.vote(_, place, tally, line) {
@@ -143,6 +209,12 @@ fn Meeting.enter(edit self, entry: Entry) {
 }
 
 fn Meeting.arrive(edit self, name: Str) {
+  spec key = unicode.name_key(name)
+  claim succeeds == (@room_error is none and not (old @room).has(key))
+  claim if succeeds {
+    @room.has(key) and @room.has_all(old @room) and @room.size == (old @room).size + 1
+  }
+
   if @room_error is some(line) { fail Mistake.follows(line) }
   if not @room.add(unicode.name_key(name)) {
     fail Mistake.new_error("{name} arrives, but is already in the room")
@@ -150,6 +222,12 @@ fn Meeting.arrive(edit self, name: Str) {
 }
 
 fn Meeting.leave(edit self, name: Str) {
+  spec key = unicode.name_key(name)
+  claim succeeds == (@room_error is none and (old @room).has(key))
+  claim if succeeds {
+    not @room.has(key) and (old @room).has_all(@room) and @room.size == (old @room).size - 1
+  }
+
   if @room_error is some(line) { fail Mistake.follows(line) }
   if not @room.swap_remove(unicode.name_key(name)) {
     fail Mistake.new_error("{name} leaves, but isn't in the room")
@@ -226,6 +304,9 @@ fn Meeting.recover(edit self, entry: Entry, mistake: Mistake) {
     @problems == old @problems + [Problem { line: entry.line, severity: :error, message }]
   }
 
+  claim identical(@room, old @room)
+  claim (@room_error is none)
+    == (old @room_error is none and not entry.statement.may_change_attendance())
   claim every motion in @motions { is_settled(motion) }
   claim every label in entry.statement.labels() {
     if @places.get(label) is some(place) { @motions[place.motion].is_withheld }

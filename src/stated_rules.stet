@@ -3,9 +3,25 @@ import ./markup { Entry, Keyword, Statement }
 import ./problem { Problem }
 import ./voting { Rules }
 
+// Whether the entries give these rules, and no others.
+pub spec fn are_stated(entries: [Entry], rules: Rules) -> Bool {
+  any entry in entries { entry.statement is :quorum(_) }
+    and any entry in entries { entry.statement is :majority(_) }
+    and every entry in entries {
+      match entry.statement {
+        :quorum(quorum) => quorum == rules.quorum
+        :majority(majority) => majority == rules.majority
+        :malformed(malformed) => malformed.keyword is not some(:quorum | :majority)
+        else => true
+      }
+    }
+}
+
 // Returns none unless each rule is stated once, and can be read. A malformed line isn't added to
 // the problems here, since it's reported with the others.
 pub fn find(entries: [Entry], edit problems: List<Problem>) -> Rules? {
+  claim if result is some(rules) { are_stated(entries, rules) }
+
   quorum = only_statement(entries, :quorum, edit problems)
   majority = only_statement(entries, :majority, edit problems)
   (some(:quorum(fewest)), some(:majority(needed))) = (quorum, majority) else return none
