@@ -40,6 +40,11 @@ type Meeting {
       and @motions[place.motion].questions[place.question].label == label
   }
 
+  // Whatever is held back goes back to an error.
+  claim has_error(@problems) or (@room_error is none and @spoiled_labels.is_empty())
+  claim every motion in @motions { is_explained(motion, @problems) }
+
+  claim every method { (old @problems).is_prefix_of(@problems) }
   claim every method { @rules == old @rules }
 
   // No motion is lost, and one that's withheld stays so.
@@ -95,6 +100,29 @@ spec fn are_carried(motions: [Motion], entries: [Entry], count: Int, rules: Rule
   }
 }
 
+spec fn has_error(problems: [Problem]) -> Bool {
+  any each in problems { each.severity == :error }
+}
+
+spec fn reports_malformed(problems: [Problem], entries: [Entry]) -> Bool {
+  every entry in entries {
+    if entry.statement is :malformed(_) { problem.has_error_at(problems, entry.line) }
+  }
+}
+
+spec fn reports_unapplied(problems: [Problem], motion: Motion) -> Bool {
+  every question in motion.questions {
+    if question.status == :unapplied { problem.has_error_at(problems, question.line) }
+  }
+}
+
+// Whether a motion is withheld only for an error that's among these, or that its history will give.
+spec fn is_explained(motion: Motion, problems: [Problem]) -> Bool {
+  not motion.is_withheld
+    or has_error(problems)
+    or any each in motion.questions { each.status == :unapplied }
+}
+
 pub fn hold(entries: [Entry]) -> Outcome {
   // Nothing is adopted unless the minutes record a vote that passes by their own rules.
   claim result.motions.is_empty() or any rules: Rules {
@@ -102,9 +130,20 @@ pub fn hold(entries: [Entry]) -> Outcome {
       and are_carried(result.motions, entries, entries.size, rules)
   }
 
+  // A malformed line is reported, and so is a carried amendment that doesn't fit.
+  claim reports_malformed(result.problems, entries)
+  claim every motion in result.motions { reports_unapplied(result.problems, motion) }
+
+  // A motion is never withheld in silence.
+  claim every motion in result.motions {
+    if motion.is_withheld { has_error(result.problems) }
+  }
+
   var problems = List<Problem>()
   rules = stated_rules.find(entries, edit problems) else {
-    for entry in entries {
+    for at, entry in entries {
+      invariant reports_malformed(problems, entries[..at])
+
       if entry.statement is :malformed(malformed) {
         problems.push(Problem { line: entry.line, message: malformed.message })
       }
@@ -118,13 +157,17 @@ pub fn hold(entries: [Entry]) -> Outcome {
     invariant meeting.rules == rules
     invariant if meeting.room_error is none { meeting.room.size == head_count(entries[..at]) }
     invariant are_carried(meeting.motions, entries, at, rules)
+    invariant reports_malformed(meeting.problems, entries[..at])
 
     meeting.enter(entry) catch mistake { meeting.recover(entry, mistake) }
   }
 
   problems.append(meeting.problems)
   var motions = take meeting.motions
-  for edit motion in motions {
+  for at, edit motion in motions {
+    invariant reports_malformed(problems, entries)
+    invariant every each in motions { is_explained(each, problems) }
+    invariant every done in motions[..at] { reports_unapplied(problems, done) }
     invariant are_carried(motions, entries, entries.size, rules)
 
     motion.adjourn(entries[entries.size - 1].line)
@@ -158,6 +201,10 @@ spec fn Meeting.plays_into(self, after: [Motion], entry: Entry) -> Bool {
 
 fn Meeting.enter(edit self, entry: Entry) {
   claim if fails { @motions == old @motions } else { (old self).plays_into(@motions, entry) }
+  claim if fails Mistake.follows(_) {
+    has_error(@problems) and entry.statement is not :malformed(_)
+  }
+
   claim @room_error == old @room_error
   claim if succeeds {
     @room.size == (old @room).size + net_arrivals(entry.statement)
@@ -187,6 +234,14 @@ fn Meeting.enter(edit self, entry: Entry) {
   }
 
   claim if succeeds and entry.statement is :vote(_, _) { Meeting.vote called }
+
+  // A vote or a withdrawal is refused only if its label isn't plainly an open question's.
+  claim if entry.statement is :vote(label, _) | :withdraw(label) {
+    succeeds
+      == ((old @places).get(label) is some(place)
+        and (old @motions)[place.motion].questions[place.question].status == :open
+        and not (old @spoiled_labels).has(label))
+  }
 
   line = entry.line
   match entry.statement {
@@ -298,6 +353,7 @@ fn Meeting.find_open(self, label: Str) -> Place {
 
 // Reports an entry that couldn't be played, and withholds all that it could have been meant for.
 fn Meeting.recover(edit self, entry: Entry, mistake: Mistake) {
+  proved require mistake is :new_error(_) or has_error(@problems)
   claim @motions.size == (old @motions).size
   claim every i, was in old @motions { @motions[i].questions == was.questions }
   claim if mistake is :new_error(message) {

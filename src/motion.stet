@@ -58,15 +58,13 @@ pub type Motion {
 
   // An amendment can't stay open once its parent is closed, and doesn't lapse until then.
   claim every each in @questions {
-    if each.amends is some(amends) {
-      if @questions[amends.parent].status == :open {
-        each.status != :lapsed
-      } else {
-        each.status != :open
-      }
-    } else {
-      each.status != :lapsed
-    }
+    if each.status == :open { not has_closed_parent(@questions, each) }
+  }
+  claim lapses_are_due(@questions)
+
+  // A carried amendment that didn't fit is in the history, from which it's reported.
+  claim every i, each in @questions {
+    if each.status == :unapplied { has_misfit(@history, i) }
   }
 
   // What has been decided is never reworded, reopened or decided again.
@@ -122,6 +120,22 @@ spec fn is_tree(questions: [Question]) -> Bool {
         inner < questions.size and questions[inner].amends is some(amends) and amends.parent == i
       }
     }
+}
+
+spec fn has_closed_parent(questions: [Question], question: Question) -> Bool {
+  question.amends is some(amends)
+    and amends.parent < questions.size
+    and questions[amends.parent].status != :open
+}
+
+spec fn lapses_are_due(questions: [Question]) -> Bool {
+  every each in questions {
+    if each.status == :lapsed { has_closed_parent(questions, each) }
+  }
+}
+
+spec fn has_misfit(history: [Event], question: Int) -> Bool {
+  any event in history { event.question == question and event.kind is :misfit(_) }
 }
 
 // Whether this is an open question, just as it was moved.
@@ -319,6 +333,7 @@ spec fn lapses_left(questions: [Question], closed: [Size]) -> Bool {
 fn Motion.close(edit self, question: Size, line: Int, status: Status) {
   require status != :open
   proved require @is_open(question) and status != :lapsed
+  proved require if status == :unapplied { find_misfit(@questions, question) is not none }
   claim @questions.size == (old @questions).size and same_wording(old @questions, @questions)
   claim closes_one(old @questions, @questions, question, status)
   claim if status != :adopted { adopts_nothing(old @questions, @questions) }
@@ -326,7 +341,14 @@ fn Motion.close(edit self, question: Size, line: Int, status: Status) {
   @questions[question].status = status
   var closed: List<Size> = [question]
   while closed.pop() is some(parent) {
+    invariant is_tree(@questions) and lapses_are_due(@questions)
+    invariant closes_one(old @questions, @questions, question, status)
     invariant lapses_left(@questions, closed)
+    invariant every i, each in @questions {
+      if each.status == :unapplied and not has_misfit(@history, i) {
+        i == question and closed == [question] and find_misfit(@questions, i) is not none
+      }
+    }
 
     is_adopted = @questions[parent].status == :adopted
     if not is_adopted and find_misfit(@questions, parent) is some(misfit) {
@@ -334,7 +356,13 @@ fn Motion.close(edit self, question: Size, line: Int, status: Status) {
     }
 
     for at, inner in copy @questions[parent].amendments {
+      invariant is_tree(@questions) and lapses_are_due(@questions)
+      invariant closes_one(old @questions, @questions, question, status)
       invariant lapses_left(@questions, closed + [parent])
+      invariant every i, each in @questions {
+        if each.status == :unapplied { has_misfit(@history, i) }
+      }
+
       invariant every done in @questions[parent].amendments[..at] {
         @questions[done].status != :open
       }

@@ -9,11 +9,27 @@ pub type Severity = error | warning
 
 pub data Problem { line: Int, severity: Severity = :error, message: Text }
 
+pub spec fn has_error_at(problems: [Problem], line: Int) -> Bool {
+  any each in problems { each.severity == :error and each.line == line }
+}
+
 // Returns the problems that a motion's history shows.
 pub fn in_history(motion: Motion, rules: Rules) -> List<Problem> {
+  claim every question in motion.questions {
+    if question.status == :unapplied { has_error_at(result, question.line) }
+  }
+
   var problems = List<Problem>()
   var earlier_error: Int? = none
-  for event in motion.history {
+  for at, event in motion.history {
+    invariant every done in motion.history[..at] {
+      if done.kind is :misfit(_)
+          and motion.questions.get(done.question) is some(amendment)
+          and amendment.status == :unapplied {
+        has_error_at(problems, amendment.line)
+      }
+    }
+
     question = motion.questions[event.question]
     match event.kind {
       :withheld(error_line) => earlier_error = error_line
