@@ -12,11 +12,34 @@ data Item {
   kind: Kind = :strike,
   target: List<Text> = [],
   is_closed: Bool = false,
+  last_vote: Text = "",
+}
+
+table Rule             | text: Str {
+  simple               | "simple"
+  two_thirds           | "two-thirds"
+  unanimous            | "unanimous"
+  half_cast            | "at least 1/2 of votes cast"
+  over_half_present    | "more than 1/2 of members present"
+  three_fifths_present | "at least 3/5 of members present"
+}
+
+fn Rule.passes(self, in_favor: Int, against: Int, present: Int) -> Bool {
+  in_favor > 0 and match self {
+    :simple => in_favor > against
+    :two_thirds => in_favor >= 2 * against
+    :unanimous => against == 0
+    :half_cast => in_favor >= against
+    :over_half_present => in_favor > present - in_favor
+    :three_fifths_present => 2 * in_favor >= 3 * (present - in_favor)
+  }
 }
 
 data Model {
-  lines: List<Text> = ["quorum: 3", "majority: simple", "arrive: P0, P1, P2, P3"],
-  is_present: List<Bool> = [true, true, true, true, false],
+  quorum: Int,
+  rule: Rule,
+  is_present: List<Bool>,
+  lines: List<Text> = [],
   items: List<Item> = [],
   carried: List<Int> = [],  // These are in the order of their votes.
   spoiled: List<Int> = [],
@@ -64,7 +87,18 @@ fn Model.is_open(self, id: Int) -> Bool {
 fn Model.resolutions(self) -> List<Text> {
   @carried
     .filter(id => @items[id].parent is none and not @spoiled.has(id))
-    .map(id => "Q{id}: {@wording(id).join(" ")}")
+    .map(id => "Resolution Q{id} ({@items[id].last_vote})\n  {@wording(id).join(" ")}\n")
+}
+
+fn Model.report(self) -> Text {
+  blocks = @resolutions()
+  if @error_lines.is_empty() {
+    return if blocks.is_empty() { "No resolutions were adopted.\n" } else { blocks.join("\n") }
+  }
+
+  errors = @error_lines.size.with_noun("error", "errors")
+  withheld = Set.of(@spoiled).keys().sorted().map(id => "Q{id}").join(", ")
+  (blocks + ["INCOMPLETE: the minutes have {errors}. Withheld: {withheld}.\n"]).join("\n")
 }
 
 fn phrase(edit rng: random.Rng, most: Int) -> List<Text> {
@@ -95,13 +129,40 @@ fn Model.amend(edit self, parent: Int, edit rng: random.Rng) {
 
 fn Model.vote(edit self, id: Int, edit rng: random.Rng) {
   present = @is_present.count(is_here => is_here)
-  against = rng.below(present / 2 + 1)
-  in_favor = max(present - against - rng.below(2), 0)
-  @lines.push("vote Q{id}: {in_favor} for, {against} against")
-  if present < 3 { return }
+  var in_favor = 0, against = 0, abstaining = 0
+  dissent = 1 + rng.below(5)
+  for _ in 0..present {
+    if rng.below(8) >= dissent {
+      in_favor += 1
+      continue
+    }
+
+    match rng.below(3) {
+      0 => against += 1
+      1 => abstaining += 1
+      else => {}  // This member is in the room, but isn't counted.
+    }
+  }
+
+  is_overcounted = rng.below(80) == 0
+  if is_overcounted { abstaining = present + 1 - in_favor - against }
+
+  var counts: List<Text> = ["{in_favor} for", "{against} against"]
+  if abstaining > 0 { counts.push("{abstaining} abstaining") }
+  shown = "{counts.join(", ")}; {present} present"
+  rng.shuffle(edit counts)
+  @lines.push("vote Q{id}: {counts.join(", ")}")
+  if is_overcounted {
+    @spoiled.push(@root(id))
+    @error_lines.push(@lines.size)
+    return
+  }
+
+  if present < @quorum { return }
 
   @items[id].is_closed = true
-  if in_favor <= against { return }
+  @items[id].last_vote = "line {@lines.size}: {shown}"
+  if not @rule.passes(in_favor, against, present) { return }
 
   if @items[id].parent is some(up) and applied(@wording(up), @items[id], @wording(id)) is none {
     @spoiled.push(@root(id))
@@ -111,9 +172,36 @@ fn Model.vote(edit self, id: Int, edit rng: random.Rng) {
   }
 }
 
+// Up to three members come in or go out together, and a name isn't always typed the same way.
+fn Model.come_or_go(edit self, edit rng: random.Rng) {
+  is_arrival = not @is_present[rng.below(@is_present.size)]
+  var people = List.filled_by(@is_present.size, person => person)
+  people.retain(person => @is_present[person] != is_arrival)
+  rng.shuffle(edit people)
+  people.truncate(1 + rng.below(3))
+  for person in people { @is_present[person] = is_arrival }
+
+  names =
+    people.map(person => if rng.below(3) == 0 { "MEMBER  {person}" } else { "Member {person}" })
+  @lines.push("{if is_arrival { "arrive" } else { "leave" }}: {names.join(", ")}")
+}
+
 fn made_up_meeting(edit rng: random.Rng) -> Model {
-  var model = Model {}
-  for _ in 0..60 {
+  members = 1 + rng.below(12)
+  var model = Model {
+    quorum: 1 + rng.below(members * 2 / 3 + 1),
+    rule: Rule.all[rng.below(Rule.all.size)],
+    is_present: List.filled(members, true),
+  }
+
+  model.lines.push("arrive: {List.filled_by(members, person => "Member {person}").join(", ")}")
+
+  // The rules are usually at the top, but hold for the whole file wherever they are.
+  rules_at = List.filled_by(2, _ => if rng.below(4) == 0 { rng.below(60) } else { 0 })
+  for step in 0..60 {
+    if step == rules_at[0] { model.lines.push("quorum: {model.quorum}") }
+    if step == rules_at[1] { model.lines.push("majority: {model.rule.text}") }
+
     open = List.filled_by(model.items.size, id => id).filter(id => model.is_open(id))
     roll = rng.below(20)
     if open.is_empty() or roll == 0 {
@@ -126,11 +214,7 @@ fn made_up_meeting(edit rng: random.Rng) -> Model {
     // The latest open question is the usual one, but any of them may be taken up.
     id = open[if rng.below(3) == 0 { rng.below(open.size) } else { open.size - 1 }]
     match roll {
-      1 | 2 => {
-        person = rng.below(5)
-        model.lines.push("{if model.is_present[person] { "leave" } else { "arrive" }}: P{person}")
-        model.is_present[person] = not model.is_present[person]
-      }
+      1 | 2 => model.come_or_go(edit rng)
       3 => {
         model.lines.push("withdraw Q{id}")
         model.items[id].is_closed = true
@@ -146,7 +230,8 @@ fn made_up_meeting(edit rng: random.Rng) -> Model {
 fn held(lines: [Text]) -> Outcome { meeting.hold(markup.parse(lines.join("\n"))) }
 
 fn printed(outcome: Outcome) -> List<Text> {
-  resolutions(outcome).map(each => "{each.label}: {each.wording}")
+  blocks = render(outcome).split_text("\n\n").map(block => "{block.trim_end()}\n")
+  blocks.filter(block => block.starts_with("Resolution "))
 }
 
 fn error_lines(outcome: Outcome) -> List<Int> {
@@ -157,7 +242,7 @@ test "a meeting's resolutions and errors are the model's" (seed: u64) {
   var rng = random.new(seed)
   model = made_up_meeting(edit rng)
   outcome = held(model.lines)
-  expect printed(outcome) == model.resolutions()
+  expect render(outcome) == model.report()
   expect error_lines(outcome) == model.error_lines.sorted()
 }
 
@@ -193,4 +278,16 @@ test "the made-up meetings reach nested amendments, rejected votes and errors" {
   expect models.count(
     model => held(model.lines).problems.any(each => each.message.contains("quorum"))
   ) >= 10
+}
+
+test "the made-up meetings adopt and defeat motions under every majority" {
+  var rng = random.new(1)
+  models = List.filled_by(100, _ => made_up_meeting(edit rng))
+  for rule in Rule.all {
+    under_rule = models.filter(model => model.rule == rule)
+    expect under_rule.any(model => model.resolutions().any(each => each.contains("abstaining")))
+    expect under_rule.any(
+      model => held(model.lines).motions.any(each => each.main().status == :defeated)
+    )
+  }
 }
