@@ -1,231 +1,6 @@
-// Makes up whole meetings, and compares their resolutions with a slow model of the spec. The model
-// calls none of the program's code, and works each wording out afresh from the decisions.
 import random
+import ./made_up { Rule, made_up_meeting }
 import ./markup
-
-type Kind = before | after | start | end | strike | replace
-
-data Item {
-  line: Int,
-  parent: Int?,
-  original: List<Text>,
-  kind: Kind = :strike,
-  target: List<Text> = [],
-  is_closed: Bool = false,
-  last_vote: Text = "",
-}
-
-table Rule             | text: Str {
-  simple               | "simple"
-  two_thirds           | "two-thirds"
-  unanimous            | "unanimous"
-  half_cast            | "at least 1/2 of votes cast"
-  over_half_present    | "more than 1/2 of members present"
-  three_fifths_present | "at least 3/5 of members present"
-}
-
-fn Rule.passes(self, in_favor: Int, against: Int, present: Int) -> Bool {
-  in_favor > 0 and match self {
-    :simple => in_favor > against
-    :two_thirds => in_favor >= 2 * against
-    :unanimous => against == 0
-    :half_cast => in_favor >= against
-    :over_half_present => in_favor > present - in_favor
-    :three_fifths_present => 2 * in_favor >= 3 * (present - in_favor)
-  }
-}
-
-data Model {
-  quorum: Int,
-  rule: Rule,
-  is_present: List<Bool>,
-  lines: List<Text> = [],
-  items: List<Item> = [],
-  carried: List<Int> = [],  // These are in the order of their votes.
-  spoiled: List<Int> = [],
-  error_lines: List<Int> = [],
-}
-
-fn applied(text: [Text], item: Item, wording: [Text]) -> List<Text>? {
-  if item.kind == :start { return wording + text }
-  if item.kind == :end { return text + wording }
-
-  sought = if item.kind == :strike { wording } else { item.target[..] }
-  var results = List<List<Text>>()
-  for at in 0..text.size {
-    if text[at..].first_items(sought.size) != sought { continue }
-    var result = copy text[..at]
-    if item.kind == :after { result.extend(sought) }
-    if item.kind != :strike { result.extend(wording) }
-    if item.kind == :before { result.extend(sought) }
-    results.push(result + text[at + sought.size..])
-  }
-
-  if results.size == 1 and not results[0].is_empty() { results[0] } else { none }
-}
-
-fn Model.wording(self, id: Int) -> List<Text> {
-  var text = copy @items[id].original
-  for inner in @carried {
-    if @items[inner].parent == id {
-      text =
-        applied(text, @items[inner], @wording(inner)) else panic("it fitted when it was carried")
-    }
-  }
-
-  text
-}
-
-fn Model.root(self, id: Int) -> Int {
-  if @items[id].parent is some(up) { @root(up) } else { id }
-}
-
-fn Model.is_open(self, id: Int) -> Bool {
-  not @items[id].is_closed and (if @items[id].parent is some(up) { @is_open(up) } else { true })
-}
-
-fn Model.resolutions(self) -> List<Text> {
-  @carried
-    .filter(id => @items[id].parent is none and not @spoiled.has(id))
-    .map(id => "Resolution Q{id} ({@items[id].last_vote})\n  {@wording(id).join(" ")}\n")
-}
-
-fn Model.report(self) -> Text {
-  blocks = @resolutions()
-  if @error_lines.is_empty() {
-    return if blocks.is_empty() { "No resolutions were adopted.\n" } else { blocks.join("\n") }
-  }
-
-  errors = @error_lines.size.with_noun("error", "errors")
-  withheld = Set.of(@spoiled).keys().sorted().map(id => "Q{id}").join(", ")
-  (blocks + ["INCOMPLETE: the minutes have {errors}. Withheld: {withheld}.\n"]).join("\n")
-}
-
-fn phrase(edit rng: random.Rng, most: Int) -> List<Text> {
-  List.filled_by(1 + rng.below(most), _ => "w{rng.below(25)}")
-}
-
-fn Model.amend(edit self, parent: Int, edit rng: random.Rng) {
-  text = @wording(parent)
-  target = if rng.below(12) == 0 {
-    phrase(edit rng, 2)
-  } else {
-    copy text[rng.below(text.size)..].first_items(1 + rng.below(2))
-  }
-
-  kind = Kind.all[rng.below(Kind.all.size)]
-  original = if kind == :strike { target } else { phrase(edit rng, 3) }
-  (ours, theirs) = ("\"{original.join(" ")}\"", "\"{target.join(" ")}\"")
-  change = match kind {
-    :before | :after => "insert {ours} {kind.name} {theirs}"
-    :start | :end => "insert {ours} at {kind.name}"
-    :strike => "strike {ours}"
-    :replace => "replace {theirs} with {ours}"
-  }
-
-  @lines.push("amend Q{@items.size} to Q{parent}: {change}")
-  @items.push(Item { line: @lines.size, parent, original, kind, target })
-}
-
-fn Model.vote(edit self, id: Int, edit rng: random.Rng) {
-  present = @is_present.count(is_here => is_here)
-  var in_favor = 0, against = 0, abstaining = 0
-  dissent = 1 + rng.below(5)
-  for _ in 0..present {
-    if rng.below(8) >= dissent {
-      in_favor += 1
-      continue
-    }
-
-    match rng.below(3) {
-      0 => against += 1
-      1 => abstaining += 1
-      else => {}  // This member is in the room, but isn't counted.
-    }
-  }
-
-  is_overcounted = rng.below(80) == 0
-  if is_overcounted { abstaining = present + 1 - in_favor - against }
-
-  var counts: List<Text> = ["{in_favor} for", "{against} against"]
-  if abstaining > 0 { counts.push("{abstaining} abstaining") }
-  shown = "{counts.join(", ")}; {present} present"
-  rng.shuffle(edit counts)
-  @lines.push("vote Q{id}: {counts.join(", ")}")
-  if is_overcounted {
-    @spoiled.push(@root(id))
-    @error_lines.push(@lines.size)
-    return
-  }
-
-  if present < @quorum { return }
-
-  @items[id].is_closed = true
-  @items[id].last_vote = "line {@lines.size}: {shown}"
-  if not @rule.passes(in_favor, against, present) { return }
-
-  if @items[id].parent is some(up) and applied(@wording(up), @items[id], @wording(id)) is none {
-    @spoiled.push(@root(id))
-    @error_lines.push(@items[id].line)
-  } else {
-    @carried.push(id)
-  }
-}
-
-// Up to three members come in or go out together, and a name isn't always typed the same way.
-fn Model.come_or_go(edit self, edit rng: random.Rng) {
-  is_arrival = not @is_present[rng.below(@is_present.size)]
-  var people = List.filled_by(@is_present.size, person => person)
-  people.retain(person => @is_present[person] != is_arrival)
-  rng.shuffle(edit people)
-  people.truncate(1 + rng.below(3))
-  for person in people { @is_present[person] = is_arrival }
-
-  names =
-    people.map(person => if rng.below(3) == 0 { "MEMBER  {person}" } else { "Member {person}" })
-  @lines.push("{if is_arrival { "arrive" } else { "leave" }}: {names.join(", ")}")
-}
-
-fn made_up_meeting(edit rng: random.Rng) -> Model {
-  members = 1 + rng.below(12)
-  var model = Model {
-    quorum: 1 + rng.below(members * 2 / 3 + 1),
-    rule: Rule.all[rng.below(Rule.all.size)],
-    is_present: List.filled(members, true),
-  }
-
-  model.lines.push("arrive: {List.filled_by(members, person => "Member {person}").join(", ")}")
-
-  // The rules are usually at the top, but hold for the whole file wherever they are.
-  rules_at = List.filled_by(2, _ => if rng.below(4) == 0 { rng.below(60) } else { 0 })
-  for step in 0..60 {
-    if step == rules_at[0] { model.lines.push("quorum: {model.quorum}") }
-    if step == rules_at[1] { model.lines.push("majority: {model.rule.text}") }
-
-    open = List.filled_by(model.items.size, id => id).filter(id => model.is_open(id))
-    roll = rng.below(20)
-    if open.is_empty() or roll == 0 {
-      original = phrase(edit rng, 6)
-      model.lines.push("motion Q{model.items.size}: {original.join(" ")}")
-      model.items.push(Item { line: model.lines.size, parent: none, original })
-      continue
-    }
-
-    // The latest open question is the usual one, but any of them may be taken up.
-    id = open[if rng.below(3) == 0 { rng.below(open.size) } else { open.size - 1 }]
-    match roll {
-      1 | 2 => model.come_or_go(edit rng)
-      3 => {
-        model.lines.push("withdraw Q{id}")
-        model.items[id].is_closed = true
-      }
-      4..=11 => model.amend(id, edit rng)
-      else => model.vote(id, edit rng)
-    }
-  }
-
-  model
-}
 
 fn held(lines: [Text]) -> Outcome { meeting.hold(markup.parse(lines.join("\n"))) }
 
