@@ -34,16 +34,37 @@ fn Rule.passes(self, in_favor: Int, against: Int, present: Int) -> Bool {
   }
 }
 
+// An entry as it would read on one line, and the lines that it was typed on.
+pub data Typed { text: Text, first_line: Int, last_line: Int }
+
 pub data Model {
   quorum: Int,
   rule: Rule,
   is_present: List<Bool>,
   lines: List<Text> = [],
+  entries: List<Typed> = [],
   items: List<Item> = [],
   carried: List<Int> = [],  // These are in the order of their votes.
   spoiled: List<Int> = [],
   error_lines: List<Int> = [],
 }
+
+// Wording is a list of tokens, each of which is a word or a mark.
+fn gap(left: Str, right: Str) -> Str {
+  if left == "(" or right is "," | "." | ")" { "" } else { " " }
+}
+
+fn spell(tokens: [Text]) -> Text {
+  var text = ""
+  for at, token in tokens {
+    if at > 0 { text.add(gap(tokens[at - 1], token)) }
+    text.add(token)
+  }
+
+  text
+}
+
+fn quoted(tokens: [Text]) -> Text { "\"{spell(tokens).replace(`\`, `\\`).replace(`"`, `\"`)}\"" }
 
 fn applied(text: [Text], item: Item, wording: [Text]) -> List<Text>? {
   if item.kind == :start { return wording + text }
@@ -86,7 +107,7 @@ fn Model.is_open(self, id: Int) -> Bool {
 pub fn Model.resolutions(self) -> List<Text> {
   @carried
     .filter(id => @items[id].parent is none and not @spoiled.has(id))
-    .map(id => "Resolution Q{id} ({@items[id].last_vote})\n  {@wording(id).join(" ")}\n")
+    .map(id => "Resolution Q{id} ({@items[id].last_vote})\n  {spell(@wording(id))}\n")
 }
 
 pub fn Model.report(self) -> Text {
@@ -100,21 +121,73 @@ pub fn Model.report(self) -> Text {
   (blocks + ["INCOMPLETE: the minutes have {errors}. Withheld: {withheld}.\n"]).join("\n")
 }
 
+// Words that look like markup, like punctuation or like part of another word.
+const odd_words: List<Text> = [
+  "W1",
+  "w1's",
+  "$1,500.50",
+  "500",
+  "café",
+  "9:30",
+  "#2",
+  "|",
+  `a\b`,
+  `6"x4`,
+]
+
+// Whoever reads the phrase alone can tell what each of its marks leans on.
 fn phrase(edit rng: random.Rng, most: Int) -> List<Text> {
-  List.filled_by(1 + rng.below(most), _ => "w{rng.below(25)}")
+  var tokens: List<Text> = if rng.below(10) == 0 { [","] } else { [] }
+  for _ in 0..=rng.below(most) {
+    word = if rng.below(6) == 0 { odd_words[rng.below(odd_words.size)] } else { "w{rng.below(40)}" }
+    match rng.below(16) {
+      0 => tokens.append(["(", word, ")"])
+      1 => tokens.append([word, ","])
+      2 => tokens.append([word, "."])
+      else => tokens.push(word)
+    }
+  }
+
+  tokens
+}
+
+// Types an entry, and returns its line. It may be continued at any of its separators.
+fn Model.write(edit self, text: Str, edit rng: random.Rng, separator: Str = " ") -> Int {
+  if rng.below(10) == 0 {
+    @lines.push(if rng.below(2) == 0 { "" } else { "  # leave: Member 0" })
+  }
+
+  @lines.push(" ".repeat(rng.below(3)))
+  first_line = @lines.size
+  spelling = if rng.below(2) == 0 { text.replace("é", "e\u{301}") } else { "{text}" }
+  for at, part in spelling.split_text(separator).list() {
+    if at > 0 and rng.below(20) == 0 {
+      @lines.push(if rng.below(2) == 0 { "|" } else { "\t| " })
+    } else if at > 0 {
+      @lines[@lines.size - 1].add(separator)
+    }
+
+    @lines[@lines.size - 1].add(part)
+  }
+
+  @entries.push(Typed { text, first_line, last_line: @lines.size })
+  first_line
 }
 
 fn Model.amend(edit self, parent: Int, edit rng: random.Rng) {
   text = @wording(parent)
-  target = if rng.below(12) == 0 {
+  var target = if rng.below(12) == 0 {
     phrase(edit rng, 2)
   } else {
     copy text[rng.below(text.size)..].first_items(1 + rng.below(2))
   }
 
+  // A bracket that's quoted with only another mark can't show which way it leans.
+  if target is ["(", "," | "." | ")"] { target.truncate(1) }
+
   kind = Kind.all[rng.below(Kind.all.size)]
   original = if kind == :strike { target } else { phrase(edit rng, 3) }
-  (ours, theirs) = ("\"{original.join(" ")}\"", "\"{target.join(" ")}\"")
+  (ours, theirs) = (quoted(original), quoted(target))
   change = match kind {
     :before | :after => "insert {ours} {kind.name} {theirs}"
     :start | :end => "insert {ours} at {kind.name}"
@@ -122,8 +195,8 @@ fn Model.amend(edit self, parent: Int, edit rng: random.Rng) {
     :replace => "replace {theirs} with {ours}"
   }
 
-  @lines.push("amend Q{@items.size} to Q{parent}: {change}")
-  @items.push(Item { line: @lines.size, parent, original, kind, target })
+  line = @write("amend Q{@items.size} to Q{parent}: {change}", edit rng)
+  @items.push(Item { line, parent, original, kind, target })
 }
 
 fn Model.vote(edit self, id: Int, edit rng: random.Rng) {
@@ -150,17 +223,17 @@ fn Model.vote(edit self, id: Int, edit rng: random.Rng) {
   if abstaining > 0 { counts.push("{abstaining} abstaining") }
   shown = "{counts.join(", ")}; {present} present"
   rng.shuffle(edit counts)
-  @lines.push("vote Q{id}: {counts.join(", ")}")
+  line = @write("vote Q{id}: {counts.join(", ")}", edit rng)
   if is_overcounted {
     @spoiled.push(@root(id))
-    @error_lines.push(@lines.size)
+    @error_lines.push(line)
     return
   }
 
   if present < @quorum { return }
 
   @items[id].is_closed = true
-  @items[id].last_vote = "line {@lines.size}: {shown}"
+  @items[id].last_vote = "line {line}: {shown}"
   if not @rule.passes(in_favor, against, present) { return }
 
   if @items[id].parent is some(up) and applied(@wording(up), @items[id], @wording(id)) is none {
@@ -182,7 +255,7 @@ fn Model.come_or_go(edit self, edit rng: random.Rng) {
 
   names =
     people.map(person => if rng.below(3) == 0 { "MEMBER  {person}" } else { "Member {person}" })
-  @lines.push("{if is_arrival { "arrive" } else { "leave" }}: {names.join(", ")}")
+  _ = @write("{if is_arrival { "arrive" } else { "leave" }}: {names.join(", ")}", edit rng, ", ")
 }
 
 pub fn made_up_meeting(edit rng: random.Rng) -> Model {
@@ -193,20 +266,21 @@ pub fn made_up_meeting(edit rng: random.Rng) -> Model {
     is_present: List.filled(members, true),
   }
 
-  model.lines.push("arrive: {List.filled_by(members, person => "Member {person}").join(", ")}")
+  names = List.filled_by(members, person => "Member {person}")
+  _ = model.write("arrive: {names.join(", ")}", edit rng, ", ")
 
   // The rules are usually at the top, but hold for the whole file wherever they are.
   rules_at = List.filled_by(2, _ => if rng.below(4) == 0 { rng.below(60) } else { 0 })
   for step in 0..60 {
-    if step == rules_at[0] { model.lines.push("quorum: {model.quorum}") }
-    if step == rules_at[1] { model.lines.push("majority: {model.rule.text}") }
+    if step == rules_at[0] { _ = model.write("quorum: {model.quorum}", edit rng) }
+    if step == rules_at[1] { _ = model.write("majority: {model.rule.text}", edit rng) }
 
     open = List.filled_by(model.items.size, id => id).filter(id => model.is_open(id))
     roll = rng.below(20)
     if open.is_empty() or roll == 0 {
-      original = phrase(edit rng, 6)
-      model.lines.push("motion Q{model.items.size}: {original.join(" ")}")
-      model.items.push(Item { line: model.lines.size, parent: none, original })
+      original = phrase(edit rng, if rng.below(4) == 0 { 20 } else { 6 })
+      line = model.write("motion Q{model.items.size}: {spell(original)}", edit rng)
+      model.items.push(Item { line, parent: none, original })
       continue
     }
 
@@ -215,7 +289,7 @@ pub fn made_up_meeting(edit rng: random.Rng) -> Model {
     match roll {
       1 | 2 => model.come_or_go(edit rng)
       3 => {
-        model.lines.push("withdraw Q{id}")
+        _ = model.write("withdraw Q{id}", edit rng)
         model.items[id].is_closed = true
       }
       4..=11 => model.amend(id, edit rng)

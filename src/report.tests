@@ -25,16 +25,17 @@ test "a garbled line is reported, and never leads to a wrong resolution" (seed: 
   var rng = random.new(seed)
   model = made_up_meeting(edit rng)
   var lines = copy model.lines
-  at = rng.below(lines.size)
-  lines[at] = match rng.below(4) {
-    0 => "x{lines[at]}"
-    1 => "{lines[at]}\u{7}"
-    2 => lines[at].replace(" ", "").replace(":", "")
-    else => "{lines[at].cut(':').0}:"
+  entry = model.entries[rng.below(model.entries.size)]
+  for at in entry.first_line..entry.last_line { lines[at] = "" }
+  lines[entry.first_line - 1] = match rng.below(4) {
+    0 => "x{entry.text}"
+    1 => "{entry.text}\u{7}"
+    2 => entry.text.replace(" ", "").replace(":", "")
+    else => "{entry.text.cut(':').0}:"
   }
 
   outcome = held(lines)
-  expect error_lines(outcome).has(at + 1)
+  expect error_lines(outcome).has(entry.first_line)
   for each in printed(outcome) { expect model.resolutions().has(each) }
 }
 
