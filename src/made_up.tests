@@ -4,14 +4,22 @@ import random
 
 pub type Kind = before | after | start | end | strike | replace
 
+pub type Fate = open | adopted | defeated | withdrawn | lapsed | undecided | unapplied
+
+data Cut { before: List<Text>, removed: List<Text>, after: List<Text> }
+
 pub data Item {
   line: Int,
   parent: Int?,
   original: List<Text>,
   kind: Kind = :strike,
   target: List<Text> = [],
-  is_closed: Bool = false,
+  fate: Fate = :open,
   last_vote: Text = "",
+
+  // Only a motion has these. Its story goes on after it's withheld, though its trace doesn't.
+  story: List<(Int, Text)> = [],
+  error_line: Int? = none,
 }
 
 pub table Rule         | text: Str {
@@ -45,8 +53,7 @@ pub data Model {
   entries: List<Typed> = [],
   items: List<Item> = [],
   carried: List<Int> = [],  // These are in the order of their votes.
-  spoiled: List<Int> = [],
-  error_lines: List<Int> = [],
+  problems: List<(Int, Text)> = [],
 }
 
 // Wording is a list of tokens, each of which is a word or a mark.
@@ -66,30 +73,55 @@ fn spell(tokens: [Text]) -> Text {
 
 fn quoted(tokens: [Text]) -> Text { "\"{spell(tokens).replace(`\`, `\\`).replace(`"`, `\"`)}\"" }
 
-fn applied(text: [Text], item: Item, wording: [Text]) -> List<Text>? {
-  if item.kind == :start { return wording + text }
-  if item.kind == :end { return text + wording }
+fn Item.sought(self, wording: [Text]) -> List<Text> {
+  if @kind == :strike { wording } else { @target }
+}
 
-  sought = if item.kind == :strike { wording } else { item.target[..] }
-  var results = List<List<Text>>()
+// Returns each way of cutting the text into what's kept before the change, what goes and the rest.
+fn cuts(text: [Text], item: Item, wording: [Text]) -> List<Cut> {
+  if item.kind == :start { return [Cut { before: [], removed: [], after: text }] }
+  if item.kind == :end { return [Cut { before: text, removed: [], after: [] }] }
+
+  sought = item.sought(wording)
+  var found = List<Cut>()
   for at in 0..text.size {
     if text[at..].first_items(sought.size) != sought { continue }
-    var result = copy text[..at]
-    if item.kind == :after { result.extend(sought) }
-    if item.kind != :strike { result.extend(wording) }
-    if item.kind == :before { result.extend(sought) }
-    results.push(result + text[at + sought.size..])
+    var cut = Cut { before: text[..at], removed: [], after: text[at + sought.size..] }
+    match item.kind {
+      :before => cut.after = sought + cut.after
+      :after => cut.before.extend(sought)
+      else => cut.removed = sought
+    }
+
+    found.push(cut)
   }
 
-  if results.size == 1 and not results[0].is_empty() { results[0] } else { none }
+  found
+}
+
+fn Model.added(self, id: Int) -> List<Text> {
+  if @items[id].kind == :strike { [] } else { @wording(id) }
+}
+
+// Says why an amendment couldn't be applied to its parent as they both stand.
+fn Model.misfit(self, id: Int) -> Text? {
+  up = try @items[id].parent
+  sought = spell(@items[id].sought(@wording(id)))
+  match cuts(@wording(up), @items[id], @wording(id)) {
+    [] => "\"{sought}\" isn't in Q{up}"
+    [cut] if (cut.before + @added(id) + cut.after).is_empty() =>
+      "it would strike every word of Q{up}"
+    [_] => none
+    else => "\"{sought}\" is in Q{up} more than once"
+  }
 }
 
 fn Model.wording(self, id: Int) -> List<Text> {
   var text = copy @items[id].original
   for inner in @carried {
     if @items[inner].parent == id {
-      text =
-        applied(text, @items[inner], @wording(inner)) else panic("it fitted when it was carried")
+      [cut] = cuts(text, @items[inner], @wording(inner)) else panic("it fitted when it was carried")
+      text = cut.before + @added(inner) + cut.after
     }
   }
 
@@ -100,25 +132,147 @@ pub fn Model.root(self, id: Int) -> Int {
   if @items[id].parent is some(up) { @root(up) } else { id }
 }
 
-fn Model.is_open(self, id: Int) -> Bool {
-  not @items[id].is_closed and (if @items[id].parent is some(up) { @is_open(up) } else { true })
-}
+fn Model.ids(self) -> List<Int> { List.filled_by(@items.size, id => id) }
+
+pub fn Model.is_withheld(self, id: Int) -> Bool { @items[@root(id)].error_line is not none }
+
+pub fn Model.error_count(self) -> Int { @problems.count(each => each.1.starts_with("error")) }
 
 pub fn Model.resolutions(self) -> List<Text> {
   @carried
-    .filter(id => @items[id].parent is none and not @spoiled.has(id))
+    .filter(id => @items[id].parent is none and not @is_withheld(id))
     .map(id => "Resolution Q{id} ({@items[id].last_vote})\n  {spell(@wording(id))}\n")
 }
 
 pub fn Model.report(self) -> Text {
   blocks = @resolutions()
-  if @error_lines.is_empty() {
+  if @error_count() == 0 {
     return if blocks.is_empty() { "No resolutions were adopted.\n" } else { blocks.join("\n") }
   }
 
-  errors = @error_lines.size.with_noun("error", "errors")
-  withheld = Set.of(@spoiled).keys().sorted().map(id => "Q{id}").join(", ")
+  errors = @error_count().with_noun("error", "errors")
+  withheld = @ids().filter(id => @items[id].error_line is not none).map(id => "Q{id}").join(", ")
   (blocks + ["INCOMPLETE: the minutes have {errors}. Withheld: {withheld}.\n"]).join("\n")
+}
+
+pub fn Model.messages(self, file: Str) -> Text {
+  @problems.sorted_by(each => each.0).map(((line, text)) => "{file}:{line}: {text}\n").join("")
+}
+
+// Each motion's trace is followed by a blank line.
+pub fn Model.traces(self) -> Text {
+  var text = ""
+  for id, item in @items {
+    (last_line, _) = item.story.last() else continue
+    text.add("Trace of Q{id} ({if @is_withheld(id) { "withheld" } else { item.fate.name }})\n")
+    for (line, told) in item.story {
+      text.add("  line {"{line}".pad_start("{last_line}".size)}  {told}\n")
+      if told.contains(" withheld, ") { break }
+    }
+
+    text.add("\n")
+  }
+
+  text
+}
+
+fn Model.tell(edit self, id: Int, line: Int, text: Str) {
+  root = @root(id)
+  @items[root].story.push((line, "Q{id} {text}"))
+}
+
+fn Model.complain(edit self, line: Int, text: Str) { @problems.push((line, text)) }
+
+fn Model.withhold(edit self, id: Int, line: Int, error_line: Int) {
+  if @is_withheld(id) { return }
+
+  root = @root(id)
+  @items[root].error_line = error_line
+  @tell(root, line, "withheld, because of the error at line {error_line}")
+}
+
+fn Model.carry(edit self, id: Int, line: Int) {
+  if @misfit(id) is not none {
+    @close(id, line, :unapplied)
+    @withhold(id, line, error_line: @items[id].line)
+    return
+  }
+
+  if @items[id].parent is some(up) {
+    cut = cuts(@wording(up), @items[id], @wording(id))[0]
+    @tell(up, line, "changed: {marked(cut, @added(id))}")
+  }
+
+  @carried.push(id)
+  @close(id, line, :adopted)
+}
+
+fn marked(cut: Cut, added: [Text]) -> Text {
+  var shown = List<(Text, Text)>()  // Each token, bare and with its marks.
+  for (run, opening, closing) in [
+    (copy cut.before.last_items(8), "", ""),
+    (copy cut.removed, "[-", "-]"),
+    (copy added, "\{+", "+}"),
+    (copy cut.after.first_items(8), "", ""),
+  ] {
+    for at, token in run {
+      shown.push(
+        (
+          token,
+          "{if at == 0 { opening } else { "" }}{token}{if at == run.size - 1 { closing } else { "" }}",
+        )
+      )
+    }
+  }
+
+  var text = if cut.before.size > 8 { "... " } else { "" }
+  for at, (token, with_marks) in shown {
+    text.add("{if at > 0 { gap(shown[at - 1].0, token) } else { "" }}{with_marks}")
+  }
+
+  if cut.after.size > 8 { "{text} ..." } else { text }
+}
+
+fn Model.close(edit self, id: Int, line: Int, fate: Fate) {
+  @items[id].fate = fate
+  if fate != :adopted and @misfit(id) is some(why) {
+    @tell(id, line, "doesn't fit: {why}")
+    start = if fate == :unapplied {
+      "error: Q{id} was carried at line {line}, but can't be applied"
+    } else {
+      "warning: Q{id} wasn't adopted, and at line {line} couldn't have been applied"
+    }
+
+    hint = @items[@root(id)].error_line.map(at => " (this may follow from the error at line {at})")
+    @complain(@items[id].line, "{start}: {why}{hint else ""}")
+  }
+
+  amendments = @ids().filter(inner => @items[inner].parent == id)
+  for inner in amendments {
+    if @items[inner].fate == :open {
+      @tell(inner, line, "lapsed, as Q{id} is closed")
+      if fate == :adopted and not @is_withheld(id) {
+        reason = "Q{id} was adopted without it at line {line}"
+        @complain(@items[inner].line, "warning: Q{inner} lapsed: {reason}")
+      }
+    } else if @items[inner].fate == :adopted and fate != :adopted {
+      @tell(inner, line, "has no effect, as Q{id} wasn't adopted")
+    }
+  }
+
+  for inner in reverse amendments {
+    if @items[inner].fate == :open { @close(inner, line, :lapsed) }
+  }
+}
+
+fn Model.adjourn(edit self, line: Int) {
+  for id in @ids() {
+    if @items[id].parent is none and @items[id].fate == :open and not @is_withheld(id) {
+      @tell(id, line, "was still open when the minutes ended")
+      @complain(@items[id].line, "warning: Q{id} was never decided")
+      @close(id, line, :undecided)
+    }
+  }
 }
 
 // Words that look like markup, like punctuation or like part of another word.
@@ -197,6 +351,7 @@ fn Model.amend(edit self, parent: Int, edit rng: random.Rng) {
 
   line = @write("amend Q{@items.size} to Q{parent}: {change}", edit rng)
   @items.push(Item { line, parent, original, kind, target })
+  @tell(@items.size - 1, line, "moved to amend Q{parent}: {change}")
 }
 
 fn Model.vote(edit self, id: Int, edit rng: random.Rng) {
@@ -225,22 +380,19 @@ fn Model.vote(edit self, id: Int, edit rng: random.Rng) {
   rng.shuffle(edit counts)
   line = @write("vote Q{id}: {counts.join(", ")}", edit rng)
   if is_overcounted {
-    @spoiled.push(@root(id))
-    @error_lines.push(line)
-    return
-  }
-
-  if present < @quorum { return }
-
-  @items[id].is_closed = true
-  @items[id].last_vote = "line {line}: {shown}"
-  if not @rule.passes(in_favor, against, present) { return }
-
-  if @items[id].parent is some(up) and applied(@wording(up), @items[id], @wording(id)) is none {
-    @spoiled.push(@root(id))
-    @error_lines.push(@items[id].line)
+    @complain(line, "error: the count adds up to {present + 1}, with only {present} present")
+    @withhold(id, line, error_line: line)
+  } else if present < @quorum {
+    @tell(id, line, "vote rejected, no quorum ({shown})")
+    reason = "{present} present, and the quorum is {@quorum}"
+    @complain(line, "warning: the vote on Q{id} is rejected: {reason}")
+  } else if @rule.passes(in_favor, against, present) {
+    @tell(id, line, "carried ({shown})")
+    @items[id].last_vote = "line {line}: {shown}"
+    @carry(id, line)
   } else {
-    @carried.push(id)
+    @tell(id, line, "defeated ({shown})")
+    @close(id, line, :defeated)
   }
 }
 
@@ -275,12 +427,13 @@ pub fn made_up_meeting(edit rng: random.Rng) -> Model {
     if step == rules_at[0] { _ = model.write("quorum: {model.quorum}", edit rng) }
     if step == rules_at[1] { _ = model.write("majority: {model.rule.text}", edit rng) }
 
-    open = List.filled_by(model.items.size, id => id).filter(id => model.is_open(id))
+    open = model.ids().filter(id => model.items[id].fate == :open)
     roll = rng.below(20)
     if open.is_empty() or roll == 0 {
       original = phrase(edit rng, if rng.below(4) == 0 { 20 } else { 6 })
       line = model.write("motion Q{model.items.size}: {spell(original)}", edit rng)
       model.items.push(Item { line, parent: none, original })
+      model.tell(model.items.size - 1, line, "moved: {spell(original)}")
       continue
     }
 
@@ -289,13 +442,15 @@ pub fn made_up_meeting(edit rng: random.Rng) -> Model {
     match roll {
       1 | 2 => model.come_or_go(edit rng)
       3 => {
-        _ = model.write("withdraw Q{id}", edit rng)
-        model.items[id].is_closed = true
+        line = model.write("withdraw Q{id}", edit rng)
+        model.tell(id, line, "withdrawn")
+        model.close(id, line, :withdrawn)
       }
       4..=11 => model.amend(id, edit rng)
       else => model.vote(id, edit rng)
     }
   }
 
+  model.adjourn(model.entries[model.entries.size - 1].first_line)
   model
 }

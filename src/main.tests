@@ -1,4 +1,6 @@
+import random
 import server/scenarios { CommandResult, run_command, start_command }
+import ./made_up { made_up_meeting }
 
 const opening = "quorum: 3\nmajority: simple\narrive: Ann, Bo, Cy\n"
 
@@ -89,5 +91,18 @@ test "a dash reads standard input" with scenarios {
     result = run_command("-", input: "{opening}leave: Di")
     expect result.exit_code == 1
     expect result.stderr == "<stdin>:4: error: Di leaves, but isn't in the room\n"
+  })
+}
+
+test "a meeting's traces, report, warnings and exit code are the model's" (seed: u64)
+    with scenarios {
+  var rng = random.new(seed)
+  model = made_up_meeting(edit rng)
+  file = model.lines.join(if rng.below(4) == 0 { "\r\n" } else { "\n" })
+  scenarios.run(main, autostart: false, files: [("in", file)], () => {
+    result = run_command("--trace in")
+    expect result.stdout == model.traces() + model.report()
+    expect result.stderr == model.messages("in")
+    expect result.exit_code == if model.error_count() > 0 { 1 } else { 0 }
   })
 }

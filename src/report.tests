@@ -18,7 +18,8 @@ test "a meeting's resolutions and errors are the model's" (seed: u64) {
   model = made_up_meeting(edit rng)
   outcome = held(model.lines)
   expect render(outcome) == model.report()
-  expect error_lines(outcome) == model.error_lines.sorted()
+  expect error_lines(outcome)
+    == model.problems.filter(each => each.1.starts_with("error")).map(each => each.0).sorted()
 }
 
 test "a garbled line is reported, and never leads to a wrong resolution" (seed: u64) {
@@ -46,11 +47,11 @@ test "the made-up meetings reach nested amendments, rejected votes and errors" {
     model.items[id].parent is some(up)
       and model.items[up].parent is not none
       and [up, model.root(id)].all(outer => model.carried.has(outer))
-      and not model.spoiled.has(model.root(id))
+      and not model.is_withheld(id)
   }))
 
   expect is_nested.count(it_is => it_is) >= 10
-  expect models.count(model => not model.error_lines.is_empty()) >= 10
+  expect models.count(model => model.error_count() > 0) >= 10
   expect models.count(
     model => held(model.lines).problems.any(each => each.message.contains("quorum"))
   ) >= 10
@@ -65,5 +66,30 @@ test "the made-up meetings adopt and defeat motions under every majority" {
     expect under_rule.any(
       model => held(model.lines).motions.any(each => each.main().status == :defeated)
     )
+  }
+}
+
+test "the made-up meetings reach every kind of warning and step" {
+  var rng = random.new(1)
+  models = List.filled_by(100, _ => made_up_meeting(edit rng))
+  told = models.map(model => model.messages("in") + model.traces())
+  for part in [
+    "adds up to",
+    "can't be applied",
+    "couldn't have been applied",
+    "isn't in",
+    "more than once",
+    "every word",
+    "may follow",
+    "never decided",
+    "adopted without it",
+    "has no effect",
+    "changed: ... ",
+    " ...\n",
+    "[-,",
+    "\{+(",
+    `\"`,
+  ] {
+    expect told.any(text => text.contains(part))
   }
 }
