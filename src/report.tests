@@ -22,22 +22,43 @@ test "a meeting's resolutions and errors are the model's" (seed: u64) {
     == model.problems.filter(each => each.1.starts_with("error")).map(each => each.0).sorted()
 }
 
+// Returns an entry that's well formed, but contradicts the rest. Other kinds just get a stray mark.
+fn slip(entry: Str) -> Text {
+  if entry.strip_prefix("arrive") is some(rest) { return "leave{rest}" }
+  if entry.strip_prefix("leave") is some(rest) { return "arrive{rest}" }
+  if entry.starts_with("amend") { return entry.replace(" to Q", " to Z") }
+  if entry.starts_with("vote") or entry.starts_with("withdraw") { return entry.replace("Q", "Z") }
+  "-{entry}"
+}
+
 test "a garbled line is reported, and never leads to a wrong resolution" (seed: u64) {
   var rng = random.new(seed)
   model = made_up_meeting(edit rng)
   var lines = copy model.lines
   entry = model.entries[rng.below(model.entries.size)]
   for at in entry.first_line..entry.last_line { lines[at] = "" }
-  lines[entry.first_line - 1] = match rng.below(4) {
+  lines[entry.first_line - 1] = match rng.below(6) {
     0 => "x{entry.text}"
     1 => "{entry.text}\u{7}"
     2 => entry.text.replace(" ", "").replace(":", "")
+    3 => "# a note\r{entry.text}"
+    4 => slip(entry.text)
     else => "{entry.text.cut(':').0}:"
   }
 
   outcome = held(lines)
   expect error_lines(outcome).has(entry.first_line)
   for each in printed(outcome) { expect model.resolutions().has(each) }
+
+  // Nor is everything thrown away: what was adopted above it stands, if the rules can still be
+  // read.
+  is_rule = entry.text.starts_with("quorum") or entry.text.starts_with("majority")
+  earlier = resolutions(held(model.lines)).count(each => each.line < entry.first_line)
+  if is_rule {
+    expect printed(outcome).is_empty()
+  } else {
+    expect printed(outcome).first_items(earlier) == model.resolutions()[..earlier]
+  }
 }
 
 test "the made-up meetings reach nested amendments, rejected votes and errors" {
