@@ -235,6 +235,11 @@ fn Meeting.enter(edit self, entry: Entry) {
 
   claim if succeeds and entry.statement is :vote(_, _) { Meeting.vote called }
 
+  // A label is never given a second meaning.
+  claim if succeeds and entry.statement is :motion(label, _) | :amend(label, _, _) {
+    not (old @places).has(label) and not (old @spoiled_labels).has(label)
+  }
+
   // A vote or a withdrawal is refused only if its label isn't plainly an open question's.
   claim if entry.statement is :vote(label, _) | :withdraw(label) {
     succeeds

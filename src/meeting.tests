@@ -104,13 +104,38 @@ test "a malformed amendment is reported once, and withholds only what was open" 
 }
 
 test "once it's unknown who is in the room, no later vote is trusted" {
-  outcome = held([carry_m, each("leve: Bo", "leave Bo", "leave: Bob"), next_motion, "vote Z: 1"])
+  hidden = "withdraw A\rleave: Bo"
+  unclear = each("leve: Bo", "leave Bo", "leave: Bob", "arrive Di", "arrive: Di and Ed", hidden)
+  outcome = held([carry_m, unclear, next_motion, "vote Z: 1"])
   expect outcome.adopted() == ["Buy a shed."] and outcome.error_lines() == [6, 9]
 }
 
 test "a late entry withholds a motion that was already adopted" {
   outcome = held([to_barn, carry_m, each(carry_a, "withdraw M", `amend B to M: strike "a"`)])
   expect outcome.adopted().is_empty() and outcome.error_lines() == [7]
+}
+
+test "a malformed line withholds an adopted motion that it names" {
+  outcome = held([carry_m, each("amend B to M: strike", "withdraw M \u{7}", "vote M 0 for")])
+  expect outcome.adopted().is_empty() and outcome.error_lines() == [6]
+}
+
+test "a label that's moved twice is an error, and neither use of it is judged" {
+  again = each(`amend A to M: strike "a"`, "amend A to M: strike", "motion A: Go.", "motion A:")
+  outcome = held([to_barn, again, carry_a, carry_a, carry_m])
+  expect outcome.adopted().is_empty() and outcome.error_lines() == [6]
+  expect outcome.motions[0].questions.map(question => question.status) == [:adopted, :lapsed]
+}
+
+test "a motion whose label was named by an earlier error is left out" {
+  outcome = held([carry_m, "withdraw N", next_motion])
+  expect outcome.motions.size == 1 and outcome.error_lines() == [6]
+}
+
+test "a motion is withheld because of the first error that reaches it" {
+  outcome =
+    held([carry_m, each("leave: Di\nlunch\n{next_motion}", "withdraw A\nmotion N: Go.\n{carry_a}")])
+  expect outcome.motions[1].history.last()?.kind == :withheld(6)
 }
 
 test "an amendment that's written above its motion isn't silently left out" {
