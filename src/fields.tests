@@ -3,7 +3,7 @@ import ./words { split }
 test "a quorum is a whole number from 1" {
   expect quorum(" 12 ") == 12
   expect quorum(
-    each("", "0", "-1", "+3", "five", "5 6", "99999999999999999999")
+    each("", "0", "-1", "+3", "five", "5 6", "100000000000000000", "99999999999999999999")
   ) fails SyntaxError { .. }
 }
 
@@ -32,6 +32,7 @@ test "names are separated by commas and line breaks" {
 test "a count gives for and against once each, in any order" {
   expect tally("5 for, 2 against") == Tally { in_favor: 5, against: 2 }
   expect tally("1 abstaining,2 against,5 for") == Tally { in_favor: 5, against: 2, abstaining: 1 }
+  expect tally("2 against, 1 abstaining") fails SyntaxError { .. }
   for text in ["", "5 for", "5-2", "5 for, 2 against, 1 for", "5 for, -2 against", "5 for, 2 no"] {
     expect tally(text) fails SyntaxError { .. }
   }

@@ -78,6 +78,13 @@ test "a file that can't be read exits with 2" with scenarios {
   expect_run("x", "", CommandResult { exit_code: 2, stderr })
 }
 
+test "a bad command line exits with 2, and prints no report" with scenarios {
+  scenarios.run(main, autostart: false, files: [("in", opening)], () => {
+    result = run_command(each("", "--nonsense in", "in in"))
+    expect result.exit_code == 2 and result.stdout == ""
+  })
+}
+
 test "a reader that goes away ends the command with 141" with scenarios {
   scenarios.run(main, autostart: false, files: [("in", opening)], () => {
     process = start_command("in")

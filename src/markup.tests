@@ -31,6 +31,14 @@ test "a malformed line is reported, and the next is still read" {
     "withdraw",
     "withdraw A1: sorry",
     "| stray",
+    `amend A2 of A1: strike "x"`,
+    `amend A2 to A1 M1: strike "x"`,
+    "vote A1 M1: 1 for, 0 against",
+    "withdraw A1 M1",
+    "arrive later: Bo",
+    "leave later: Bo",
+    "quorum not: 3",
+    "majority not: simple",
   )
   file = "\n{line}\nquorum: 3"
   expect malformed_lines(file) == [2]

@@ -6,6 +6,15 @@ test "punctuation comes off the ends of a word, but not out of its middle" {
   expect split(" \t ").is_empty()
 }
 
+test "brackets, double quotes and sentence punctuation can be amended apart from a word" {
+  for mark in `([“«¿¡"`.chars { expect texts("{mark}a") == "{mark}|a" }
+  for mark in `)]”».,;:!?"`.chars { expect texts("a{mark}") == "a|{mark}" }
+}
+
+test "apostrophes, hyphens and currency signs belong to their word" {
+  for mark in "'’-$£€".chars { expect texts("{mark}a{mark}") == "{mark}a{mark}" }
+}
+
 test "an accent is the same however it was typed" {
   expect split("cafe\u{301}") == split("caf\u{e9}")
 }
