@@ -34,6 +34,8 @@
   reported at line 1.
 - Names are compared without regard to case or spacing, so two members with one name need telling
   apart. Commas and line breaks separate names, and "and", "&" or ";" in a list is an error.
+  So is a word that ends in ":", or begins with "#" and isn't a number such as "#4", since an entry
+  or a comment that strayed into the list would be counted as members.
 - Keywords are in lower case, and labels are compared exactly.
 - Words are separated by spaces. Brackets, double quotes and sentence punctuation at a word's edge
   can be amended apart from it, but apostrophes, hyphens and currency signs can't.

@@ -52,6 +52,13 @@ fn share(comparison: Comparison, fraction: Str, whole: Str) -> Majority {
   Majority { comparison, numerator, denominator, base }
 }
 
+// A comment or an entry that was read as names would be counted toward the quorum. "#4" is a
+// number.
+fn is_markup(word: Str) -> Bool {
+  word.ends_with(":")
+    or (word.starts_with("#") and not (word.get(1) is some(next) and next.is_digit()))
+}
+
 // A line break separates names as a comma does, so a forgotten comma can't make two people one.
 pub fn names(text: Str) -> List<Text> {
   var found = List<Text>()
@@ -61,6 +68,12 @@ pub fn names(text: Str) -> List<Text> {
       if parts.is_empty() { fail SyntaxError { message: "a name is missing" } }
       if parts.has("and") or parts.has("&") or name.has(';') {
         fail SyntaxError { message: "separate names with commas alone" }
+      }
+
+      if parts.first_where(is_markup) is some(word) {
+        fail SyntaxError {
+          message: "\"{word}\" isn't part of a name, and may belong on another line",
+        }
       }
 
       found.push(parts.join(" "))

@@ -29,6 +29,8 @@ test "names are separated by commas and line breaks" {
   expect names(each("", "Ann,,Bo", "Ann and Bo", "Ann & Bo", "Ann; Bo")) fails SyntaxError { .. }
 }
 
+expect names("Plot #4, Ann (19:05)") == ["Plot #4", "Ann (19:05)"]
+
 test "a count gives for and against once each, in any order" {
   expect tally("5 for, 2 against") == Tally { in_favor: 5, against: 2 }
   expect tally("1 abstaining,2 against,5 for") == Tally { in_favor: 5, against: 2, abstaining: 1 }

@@ -42,6 +42,12 @@ test "a majority of members present is judged by all who are in the room" {
   expect outcome.adopted() == expected and outcome.problems.is_empty()
 }
 
+test "a comment or an entry that strays into a list of names can't make up a quorum" {
+  arrival = each("arrive: Bo  # late, sorry", "arrive: Bo #late, sorry", "arrive: Bo\n| leave: Bo")
+  outcome = held(["leave: Bo, Cy", arrival, carry_m])
+  expect outcome.adopted().is_empty() and outcome.error_lines() == [6]
+}
+
 test "a rejected vote can be taken again" {
   outcome = held([to_barn, "leave: Bo", carry_a, "arrive: Bo", carry_a, carry_m])
   expect outcome.adopted() == ["Buy a barn."]
