@@ -16,7 +16,8 @@ fn number(text: Str) -> Size {
 }
 
 pub fn quorum(text: Str) -> Quorum {
-  Quorum.of(number(unicode.trim(text))) else fail SyntaxError { message: "a quorum is at least 1" }
+  digits = unicode.words(text).join(" ")
+  Quorum.of(number(digits)) else fail SyntaxError { message: "a quorum is at least 1" }
 }
 
 pub fn majority(text: Str) -> Majority {

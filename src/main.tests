@@ -78,6 +78,19 @@ test "a file that can't be read exits with 2" with scenarios {
   expect_run("x", "", CommandResult { exit_code: 2, stderr })
 }
 
+test "a problem takes one line, even if its entry or the file's name has a line break"
+    with scenarios {
+  scenarios.run(
+    main,
+    autostart: false,
+    files: [("a\nb", "quorum: 3\n| 4\nmajority: simple")],
+    () => {
+      expect run_command("'a\nb'").stderr
+        == "a\u{fffd}b:1: error: expected a whole number in digits, but found \"3 4\"\n"
+    },
+  )
+}
+
 test "a bad command line exits with 2, and prints no report" with scenarios {
   scenarios.run(main, autostart: false, files: [("in", opening)], () => {
     result = run_command(each("", "--nonsense in", "in in"))
