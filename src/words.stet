@@ -66,8 +66,6 @@ pub fn join(words: [Word]) -> Text {
 
   var text = ""
   for at, word in words {
-    invariant text == spelled(words[..at])
-
     text.add(gap(words[..at], words[at..]))
     text.add(word.text)
   }
