@@ -1,4 +1,6 @@
 // Plays the entries in order: who is in the room, and what is moved and decided.
+part meeting_terms
+
 import unicode
 import ./change { Change }
 import ./markup { Entry, Statement }
@@ -54,74 +56,8 @@ type Meeting {
     }
   }
 
-spec fn is_settled(motion: Motion) -> Bool {
-  motion.is_withheld or motion.questions[main_question].status != :open
-}
-
-// Whether every motion but this one is as it was.
-spec fn only_changes(before: [Motion], after: [Motion], motion: Int) -> Bool {
-  after.size == before.size and every i, was in before { i == motion or after[i] == was }
-}
-
 // Why an entry can't be played: a fault of its own, or an error that has been reported already.
 type Mistake = new_error(message: Text) | follows(error_line: Int)
-
-// The number of arrivals, less the number of departures.
-spec fn head_count(entries: [Entry]) -> Int { entries.sum(entry => net_arrivals(entry.statement)) }
-
-spec fn net_arrivals(statement: Statement) -> Int {
-  match statement {
-    :arrive(names) => names.size
-    :leave(names) => -names.size
-    else => 0
-  }
-}
-
-// Whether this is a vote on the label that has the quorum and the majority, with so many present.
-spec fn carries(statement: Statement, label: Str, present: Int, rules: Rules) -> Bool {
-  statement is :vote(named, tally)
-    and named == label
-    and Size.of(present) is some(in_room)
-    and in_room >= rules.quorum
-    and in_room >= tally.total()
-    and rules.majority.is_reached_by(Vote { tally, present: in_room })
-}
-
-// Whether each adopted question, at any depth, was carried by one of the first `count` entries.
-spec fn are_carried(motions: [Motion], entries: [Entry], count: Int, rules: Rules) -> Bool {
-  0 <= count <= entries.size and every motion in motions {
-    every question in motion.questions {
-      if question.status == :adopted {
-        any at in 0..count {
-          carries(entries[at].statement, question.label, head_count(entries[..at]), rules)
-        }
-      }
-    }
-  }
-}
-
-spec fn has_error(problems: [Problem]) -> Bool {
-  any each in problems { each.severity == :error }
-}
-
-spec fn reports_malformed(problems: [Problem], entries: [Entry]) -> Bool {
-  every entry in entries {
-    if entry.statement is :malformed(_) { problem.has_error_at(problems, entry.line) }
-  }
-}
-
-spec fn reports_unapplied(problems: [Problem], motion: Motion) -> Bool {
-  every question in motion.questions {
-    if question.status == :unapplied { problem.has_error_at(problems, question.line) }
-  }
-}
-
-// Whether a motion is withheld only for an error that's among these, or that its history will give.
-spec fn is_explained(motion: Motion, problems: [Problem]) -> Bool {
-  not motion.is_withheld
-    or has_error(problems)
-    or any each in motion.questions { each.status == :unapplied }
-}
 
 pub fn hold(entries: [Entry]) -> Outcome {
   // Nothing is adopted unless the minutes record a vote that passes by their own rules.
@@ -175,28 +111,6 @@ pub fn hold(entries: [Entry]) -> Outcome {
   }
 
   Outcome { motions, problems: problems.sorted_by(each => each.line) }
-}
-
-// Whether an entry has had its effect on the question that it names, and on no other motion.
-spec fn Meeting.plays_into(self, after: [Motion], entry: Entry) -> Bool {
-  match entry.statement {
-    :quorum(_) | :majority(_) | :arrive(_) | :leave(_) => after == @motions
-    :motion(label, wording) => after.size == @motions.size + 1
-      and after[..@motions.size] == @motions
-      and after[@motions.size].questions.size == 1
-      and after[@motions.size].questions[main_question].is_moved(label, entry.line, wording)
-    :amend(label, parent, change) => @places.get(parent) is some(place)
-      and only_changes(@motions, after, place.motion)
-      and after[place.motion].questions.last() is some(moved)
-      and moved.is_moved(label, entry.line, change.wording)
-      and moved.amends == Amends { parent: place.question, action: change.action }
-    :vote(label, _) =>
-      @places.get(label) is some(place) and only_changes(@motions, after, place.motion)
-    :withdraw(label) => @places.get(label) is some(place)
-      and only_changes(@motions, after, place.motion)
-      and after[place.motion].questions[place.question].status == :withdrawn
-    :malformed(_) => false
-  }
 }
 
 fn Meeting.enter(edit self, entry: Entry) {
@@ -299,12 +213,6 @@ fn Meeting.amend(edit self, label: Str, parent: Str, change: Change, line: Int) 
   place = @find_open(parent)
   question = @motions[place.motion].amend(place.question, label, line, change)
   @places[label] = Place { ..place, question }
-}
-
-// Lets a claim name what a vote makes of a motion, which the claims of `Motion.vote` describe.
-fn after_vote(take motion: Motion, question: Size, line: Int, vote: Vote, rules: Rules) -> Motion {
-  motion.vote(question, line, vote, rules)
-  motion
 }
 
 fn Meeting.vote(edit self, place: Place, tally: Tally, line: Int) {
