@@ -41,5 +41,6 @@
   can be amended apart from it, but apostrophes, hyphens and currency signs can't.
 - A resolution is printed as one paragraph, with single spaces and composed accents (NFC).
 - A control character other than a tab, or a mark that changes the direction of text, is an error,
-  even in a comment.
+  even in a comment. Its line counts as one that can't be recognized, whatever its keyword.
 - A motion whose own line is in error has no trace, and isn't named in the list of those withheld.
+  The same goes for one whose label was named by an earlier line that's in error.

@@ -93,19 +93,53 @@ Votes that come after an error in attendance aren't judged, and nor are lines ab
 amendment that couldn't be read. So mending one error may uncover another.
 
 ## What's proved and what's tested
+The proofs start from the entries that were read from the file, and end at standard output. They
+cover every call that returns. Reading the file into entries is only tested.
 
-Proved, for every call that returns:
-- A vote that's judged is rejected exactly when fewer than the quorum are present, and carried
-  exactly when it has the quorum and the stated majority. Nothing passes that nobody voted for.
+**Votes.** Proved:
+- No motion or amendment is adopted unless the minutes have a vote on its label that meets their own
+  quorum and majority. The number present is the arrivals, less the departures, above that vote.
+- A vote on an open question is judged by its own count and the number in the room. It's rejected
+  exactly when fewer than the quorum are present, and carried exactly when it has the quorum and the
+  majority. Nothing passes that nobody voted for. It isn't judged if an error has put its label or
+  the attendance in doubt, or if it counts more than are present.
 - A vote that's taken with too few in the room changes no wording, and closes no question.
+- A question that's lost or withdrawn is closed, with no wording changed and nothing adopted. One
+  that's carried adopts no other. The open amendments below a closed question lapse, and no others.
+- A closed question is never reworded, reopened or decided again.
+
+**Amendments.** Proved:
+- An amendment is recorded with the parent, the action and the words that its entry gives, under a
+  label that hasn't been used. Moving it changes no wording and adopts nothing.
 - A change is made exactly when the words that it names appear once (unless it would strike every
   word), and it leaves all other words as they were.
 - A carried amendment rewrites its parent as it stands at that vote, and no other wording. If it
-  doesn't fit, no wording changes and the motion is withheld.
-- Moving an amendment, withdrawing a question or losing a vote changes no wording and adopts nothing.
+  doesn't fit, no wording changes, the motion is withheld, and there's an error for its line.
 
-Only tested: reading the markup, splitting text into words, keeping track of who is in the room and
-which label is which, the rest of error recovery, and all that's printed. Generated meetings are
-compared with an independent model, and with garbled copies of themselves. A script runs the built
-program on 50,000 motions, and on amendments nested 100,000 deep. Indexes and arithmetic that aren't
-proved safe are checked at run time.
+**Errors.** Proved:
+- Every entry that was found to be malformed gets an error for its line.
+- Recovering from an entry that can't be played changes no question, and withholds every motion
+  that's open or that it names. After an error in attendance, each motion that's voted on is
+  withheld. Which labels an entry names, and whether it could be about attendance, is only tested.
+- A withheld motion stays withheld, and none is withheld unless there's an error.
+
+**Output.** Proved:
+- The resolutions are exactly the motions that were adopted and not withheld, once each, with their
+  labels and final wording, in the order of the lines that they show.
+- Standard output gets those for the file that was named, after the traces if they're asked for. The
+  only other line is `INCOMPLETE`, exactly when there's an error, or else that none were adopted.
+- Once the file is read, the exit code is 0 only if it has no errors and the report was written.
+
+**Only tested:** reading the markup, splitting text into words, telling names apart, that every
+entry is played and in order, the rest of error recovery, the line and count in a resolution's
+heading, what the traces and messages say, printing the messages, and the other exit codes.
+- Made-up meetings are run through the command, and its traces, report, messages and exit code are
+  compared with an independent model (src/made_up.tests). They vary the quorum and the majority, and
+  have abstentions, punctuation, comments and continued lines.
+- With one entry garbled, such a meeting has to report that line, print no wrong resolution, and
+  keep those that were adopted above it, unless the entry was a rule.
+- Scripts run the built program on 50,000 motions, on amendments nested 100,000 deep, and on a full
+  disk.
+
+**Checked at run time,** by stopping the program: indexes and arithmetic that aren't proved safe,
+and that an adopted motion has a vote to show in its heading.
