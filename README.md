@@ -126,13 +126,15 @@ cover every call that returns. Reading the file into entries is only tested.
 **Output.** Proved:
 - The resolutions are exactly the motions that were adopted and not withheld, once each, with their
   labels and final wording, in the order of the lines that they show.
-- Standard output gets those for the file that was named, after the traces if they're asked for. The
-  only other line is `INCOMPLETE`, exactly when there's an error, or else that none were adopted.
+- Standard output gets those for the file that was named, after the traces if they're asked for. It
+  ends with an `INCOMPLETE` notice exactly when there's an error. Otherwise it has nothing more,
+  unless to say that none were adopted.
 - Once the file is read, the exit code is 0 only if it has no errors and the report was written.
 
 **Only tested:** reading the markup, splitting text into words, telling names apart, that every
 entry is played and in order, the rest of error recovery, the line and count in a resolution's
-heading, what the traces and messages say, printing the messages, and the other exit codes.
+heading, what the traces, the messages and the rest of that notice say, printing the messages, and
+the other exit codes.
 - Made-up meetings are run through the command, and its traces, report, messages and exit code are
   compared with an independent model (src/made_up.tests). They vary the quorum and the majority, and
   have abstentions, punctuation, comments and continued lines.

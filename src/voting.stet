@@ -12,7 +12,11 @@ pub data Rules { quorum: Quorum, majority: Majority }
 
 pub data Tally { in_favor: Size, against: Size, abstaining: Size = 0 }
 
-pub fn Tally.total(self) -> Int { @in_favor + @against + @abstaining }
+pub fn Tally.total(self) -> Int {
+  claim result == @in_favor + @against + @abstaining  // The claims on a meeting rely on this.
+
+  @in_favor + @against + @abstaining
+}
 
 // A count, with the number of members who were in the room when it was taken.
 pub data Vote { tally: Tally, present: Size }
