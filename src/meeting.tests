@@ -48,6 +48,12 @@ test "a comment or an entry that strays into a list of names can't make up a quo
   expect outcome.adopted().is_empty() and outcome.error_lines() == [6]
 }
 
+test "one member who is typed in two pieces can't make up a quorum" {
+  arrival = each("Bo (chair, treasurer)", "Bo\n| Okafor", "Bo Okafor, Jr.", "Bo, ...")
+  outcome = held(["leave: Bo, Cy", "arrive: {arrival}", carry_m])
+  expect outcome.adopted().is_empty() and outcome.error_lines() == [6]
+}
+
 test "a rejected vote can be taken again" {
   outcome = held([to_barn, "leave: Bo", carry_a, "arrive: Bo", carry_a, carry_m])
   expect outcome.adopted() == ["Buy a barn."]
