@@ -31,6 +31,48 @@ test "names are separated by commas and line breaks" {
 
 expect names("Plot #4, Ann (19:05)") == ["Plot #4", "Ann (19:05)"]
 
+// Ways to type a member, in which % stands for the member's number. The clear ones have to be read.
+table Typing    | text: Str                  | members: Int | is_clear: Bool {
+  plain         | "Ann %"                    | 1            | true
+  on_a_new_line | "\n Ann %"                 | 1            | true
+  punctuated    | "Dr. % O'Neil-Ruiz Jr."    | 1            | true
+  particle      | "'t Hooft %"               | 1            | true
+  not_latin     | "王%"                      | 1            | true
+  number        | "#%"                       | 1            | true
+  nickname      | "Robert \"Bob\" %"         | 1            | true
+  office        | "Ann % (chair)"            | 1            | true
+  time          | "Ann % [19:05]"            | 1            | true
+  offices       | "Ann % (chair, treasurer)" | 1            | false
+  remarks       | "Ann % [late, wet, sorry]" | 1            | false
+  loose_office  | "Ann %, (chair)"           | 1            | false
+  quoted        | "\"Lee, Ann %\""           | 1            | false
+  curly_quoted  | "“Lee, Ann %”"             | 1            | false
+  wrapped       | "Ann %\n Lee"              | 1            | false
+  junior        | "Ann %, Jr."               | 1            | false
+  senior        | "Ann %, Sr"                | 1            | false
+  comment       | "Ann %# late, sorry"       | 1            | false
+  dots          | "..."                      | 0            | false
+  dash          | "—"                        | 0            | false
+  entry         | "\n leave:Bo"              | 0            | false
+  no_comma      | "Ann %\n Bo %"             | 2            | false
+  conjunction   | "Ann % AND Bo %"           | 2            | false
+  ampersand     | "Ann %&Bo %"               | 2            | false
+  wide_comma    | "王%，李%"                 | 2            | false
+  listing_comma | "王%、李%"                 | 2            | false
+  arabic_comma  | "Ali %، Bo %"              | 2            | false
+}
+
+test "a list is read as just the members who are in it, or else refused" (others: List<Typing>) {
+  list = others.first_items(2) + [each(Typing.all)]
+  typed = List.filled_by(list.size, at => list[at].text.replace("%", "{at}")).join(", ")
+  found = names(typed) catch _ {
+    expect list.any(typing => not typing.is_clear)
+    return
+  }
+
+  expect found.size == list.sum(typing => typing.members)
+}
+
 test "a count gives for and against once each, in any order" {
   expect tally("5 for, 2 against") == Tally { in_favor: 5, against: 2 }
   expect tally("1 abstaining,2 against,5 for") == Tally { in_favor: 5, against: 2, abstaining: 1 }
