@@ -33,9 +33,11 @@
 - The quorum and the majority hold for the whole file, wherever they're stated. A missing one is
   reported at line 1.
 - Names are compared without regard to case or spacing, so two members with one name need telling
-  apart. Commas and line breaks separate names, and "and", "&" or ";" in a list is an error.
-  So is a word that ends in ":", or begins with "#" and isn't a number such as "#4", since an entry
-  or a comment that strayed into the list would be counted as members.
+  apart.
+- A list of names is an error if it could be miscounted: if a name runs over a line break, has
+  "and", "&" or ";" in it, leaves a bracket or a double quote open, has no letter or digit outside
+  its brackets, or is just "Jr." or "Sr.". So is a ":" or a "#" that isn't followed by a digit, since
+  an entry or a comment may have strayed into the list.
 - Keywords are in lower case, and labels are compared exactly.
 - Words are separated by spaces. Brackets, double quotes and sentence punctuation at a word's edge
   can be amended apart from it, but apostrophes, hyphens and currency signs can't.

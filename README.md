@@ -56,7 +56,7 @@ continues the line directly above it.
 |-|-|
 | `quorum: 4` | The fewest members who must be in the room for a vote to count. State it once. |
 | `majority: simple` | What a vote needs. State it once. |
-| `arrive: Ann, Bo` | These members come in. The room starts empty. |
+| `arrive: Ann, Bo` | These members come in. The room starts empty. Each comma separates two members, so write `Ann (chair)` and never `Ann, chair`. |
 | `leave: Bo` | These members go out. |
 | `motion M1: WORDING` | A motion. Its label is any one word that the file hasn't used as a label. |
 | `amend A1 to M1: CHANGE` | An amendment to an open motion, or to an open amendment at any depth. |

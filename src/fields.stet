@@ -53,35 +53,70 @@ fn share(comparison: Comparison, fraction: Str, whole: Str) -> Majority {
   Majority { comparison, numerator, denominator, base }
 }
 
-// A comment or an entry that was read as names would be counted toward the quorum. "#4" is a
-// number.
-fn is_markup(word: Str) -> Bool {
-  word.ends_with(":")
-    or (word.starts_with("#") and not (word.get(1) is some(next) and next.is_digit()))
+// Each name counts toward the quorum, so a list is refused if it might hold more or fewer members
+// than it seems to.
+pub fn names(text: Str) -> List<Text> {
+  unicode.trim(text).trim_suffix(",").split(',').map(typed => name(unicode.trim(typed)))
 }
 
-// A line break separates names as a comma does, so a forgotten comma can't make two people one.
-pub fn names(text: Str) -> List<Text> {
-  var found = List<Text>()
-  for line in unicode.trim(text).split('\n') {
-    for name in unicode.trim(line).trim_suffix(",").split(',') {
-      parts = unicode.words(name)
-      if parts.is_empty() { fail SyntaxError { message: "a name is missing" } }
-      if parts.has("and") or parts.has("&") or name.has(';') {
-        fail SyntaxError { message: "separate names with commas alone" }
-      }
+fn name(typed: Str) -> Text {
+  if typed.is_empty() { fail SyntaxError { message: "a name is missing" } }
 
-      if parts.first_where(is_markup) is some(word) {
-        fail SyntaxError {
-          message: "\"{word}\" isn't part of a name, and may belong on another line",
-        }
-      }
+  // This could be one name that wraps, or two with their comma forgotten.
+  if typed.has('\n') {
+    fail SyntaxError { message: "put a comma between names, and keep each name on one line" }
+  }
 
-      found.push(parts.join(" "))
-    }
+  parts = unicode.words(typed)
+  if parts.any(is_separator) {
+    fail SyntaxError { message: "separate names with commas alone" }
+  }
+
+  if parts.first_where(is_markup) is some(word) {
+    fail SyntaxError { message: "\"{word}\" isn't part of a name, and may belong on another line" }
+  }
+
+  found = parts.join(" ")
+  if not is_whole_name(found) {
+    fail SyntaxError { message: "{found} isn't a whole name, and every comma separates members" }
   }
 
   found
+}
+
+fn is_separator(word: Str) -> Bool {
+  word.equals_no_case_ascii("and")
+    or word.char_list().any(c => c is '&' | ';' | '，' | '、' | '；' | '،')
+}
+
+// A comment or an entry has strayed into the list. "#4" and "19:05" are numbers.
+fn is_markup(word: Str) -> Bool {
+  for at, byte in word.bytes {
+    is_before_digit = word.get(at + 1) is some(next) and next.is_digit()
+    if byte is '#' | ':' and not is_before_digit { return true }
+  }
+
+  false
+}
+
+// A name closes its brackets and quotes, and has a letter or a digit outside the brackets.
+fn is_whole_name(text: Str) -> Bool {
+  if text.trim_suffix(".") is "Jr" | "Sr" { return false }
+
+  var depth = 0, quotes = 0, names_someone = false
+  for c in text.chars {
+    if c is '"' | '“' | '”' | '„' | '«' | '»' {
+      quotes += 1
+    } else if unicode.category(c) == :open_punctuation {
+      depth += 1
+    } else if unicode.category(c) == :close_punctuation {
+      depth -= 1
+    } else if depth == 0 and (unicode.is_letter(c) or unicode.is_digit(c)) {
+      names_someone = true
+    }
+  }
+
+  depth == 0 and quotes % 2 == 0 and names_someone
 }
 
 // Reads counts such as "5 for, 2 against, 1 abstaining", in any order.

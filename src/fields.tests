@@ -24,8 +24,9 @@ test "a majority that's vague or impossible is refused" {
   }
 }
 
-test "names are separated by commas and line breaks" {
-  expect names(" Ann  Lee, Bo,\n Cy\n Di") == ["Ann Lee", "Bo", "Cy", "Di"]
+test "names are separated by commas, even at a line break" {
+  expect names(" Ann  Lee, Bo,\n Cy\n , Di,") == ["Ann Lee", "Bo", "Cy", "Di"]
+  expect names(" Ann  Lee, Bo,\n Cy\n Di") fails SyntaxError { .. }
   expect names(each("", "Ann,,Bo", "Ann and Bo", "Ann & Bo", "Ann; Bo")) fails SyntaxError { .. }
 }
 

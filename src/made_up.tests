@@ -316,6 +316,7 @@ fn Model.write(edit self, text: Str, edit rng: random.Rng, separator: Str = " ")
   spelling = if rng.below(2) == 0 { text.replace("é", "e\u{301}") } else { "{text}" }
   for at, part in spelling.split_text(separator).list() {
     if at > 0 and rng.below(20) == 0 {
+      @lines[@lines.size - 1].add(separator.trim())
       @lines.push(if rng.below(2) == 0 { "|" } else { "\t| " })
     } else if at > 0 {
       @lines[@lines.size - 1].add(separator)
