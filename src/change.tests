@@ -26,6 +26,11 @@ test "words that appear twice are ambiguous, even if they overlap" {
   expect amended("very very very big", :strike, "very very") fails :ambiguous(_)
 }
 
+test "a word that touches a dash or a single quote is still a second place" {
+  text = each("Paint the shed—not the gate—and lock the shed.", "Paint ‘shed’ on the shed.")
+  expect amended(text, :replace(split("shed")), "barn") fails :ambiguous(_)
+}
+
 expect amended("Wait ... and see", :strike, "... and see") == "Wait"
 expect amended("shed", :strike, "a big shed") fails :missing(_)
 expect amended("Buy it.", :strike, "Buy it.") fails :leaves_nothing
