@@ -1,3 +1,4 @@
+import unicode
 import ./words { split }
 
 fn amended(text: Str, action: Action, wording: Str) -> Text {
@@ -29,6 +30,73 @@ test "words that appear twice are ambiguous, even if they overlap" {
 test "a word that touches a dash or a single quote is still a second place" {
   text = each("Paint the shed—not the gate—and lock the shed.", "Paint ‘shed’ on the shed.")
   expect amended(text, :replace(split("shed")), "barn") fails :ambiguous(_)
+}
+
+// The word is changed in its place if it's there once, and no place is picked if it's there twice.
+fn expect_found(before: Str, after: Str) {
+  text = "Paint {before}shed{after} now"
+  expect amended(text, :replace(split("shed")), "barn") == "Paint {before}barn{after} now"
+  expect amended("{text} by the shed", :replace(split("shed")), "barn") fails :ambiguous(_)
+}
+
+// Unicode's punctuation and symbols, less the units that belong to an amount.
+fn all_marks() -> List<Text> {
+  var marks = List<Text>()
+  for code in 0..0x20000 {
+    mark = Char.of(u32(code)) else continue
+    is_unit = unicode.category(mark) == :currency_symbol or mark is '%' | '‰' | '°'
+    if unicode.is_punctuation_or_symbol(mark) and not is_unit { marks.push(unicode.nfc("{mark}")) }
+  }
+
+  marks
+}
+
+test "no mark hides the word that it touches, unless it makes one word of two" {
+  for mark in all_marks() {
+    expect_found(mark, "")
+    expect_found("", mark)
+    expect_found("the{mark}{mark}", "{mark}{mark}door")
+    if not "'’-‐‑._·&@".contains(mark) { expect_found("the{mark}", "{mark}door") }
+  }
+}
+
+table Mark | text: Str {
+  dash     | "—"
+  hyphen   | "-"
+  stop     | "."
+  comma    | ","
+  slash    | "/"
+  open     | "("
+  close    | ")"
+  quote    | "\""
+  single   | "'"
+  emoji    | "❤\u{fe0f}"
+}
+
+test "no run of marks hides the word that it touches" (before: List<Mark>, after: List<Mark>) {
+  left = before.map(mark => mark.text).join("")
+  right = after.map(mark => mark.text).join("")
+  expect_found(left, right)
+  expect_found("the—{left}", "{right}—door")
+}
+
+test "part of a number or of a compound word is never changed" {
+  (text, part) = each(
+    ("1,500", "500"),
+    ("3.5", "3"),
+    ("9:30", "30"),
+    ("1/2", "2"),
+    ("-5", "5"),
+    ("-£5", "£5"),
+    (".5%", "5%"),
+    ("5%", "5"),
+    ("#4", "4"),
+    ("a.m.", "a"),
+    ("Q&A", "A"),
+    ("don’t", "don"),
+    ("ann_lee@example.org", "lee"),
+  )
+  expect amended("Note ({text}) here", :strike, part) fails :missing(_)
 }
 
 expect amended("Wait ... and see", :strike, "... and see") == "Wait"
