@@ -39,8 +39,9 @@
   its brackets, or is just "Jr." or "Sr.". So is a ":" or a "#" that isn't followed by a digit, since
   an entry or a comment may have strayed into the list.
 - Keywords are in lower case, and labels are compared exactly.
-- Words are separated by spaces. Brackets, double quotes and sentence punctuation at a word's edge
-  can be amended apart from it, but apostrophes, hyphens and currency signs can't.
+- Spaces and marks separate words, and each mark can be amended apart from its word. That includes
+  an apostrophe at a word's edge, which can't be told from a single quote. But these are one word
+  each: "don't", "non-member", "a.m.", "Q&A", "1,500", "9:30", "1/2", "£5", "5%", "-5" and "#4".
 - A resolution is printed as one paragraph, with single spaces and composed accents (NFC).
 - A control character other than a tab, or a mark that changes the direction of text, is an error,
   even in a comment. Its line counts as one that can't be recognized, whatever its keyword.

@@ -16,6 +16,15 @@ test "words are inserted, struck and replaced" {
   expect amended("Spend $500.", :replace(split("$500")), "$750") == "Spend $750."
 }
 
+test "of several marks between two words, the dash keeps them together" {
+  expect amended(`A (red)—"big" shed`, :strike, "(red)") == `A—"big" shed`
+  expect amended(`A (red)—"big" shed`, :strike, `"big"`) == "A (red)—shed"
+  expect amended(`A (red)—"big" shed`, :strike, "—") == `A (red) "big" shed`
+}
+
+expect amended("Mark it (+) now", :insert_before(split("+")), "x") == "Mark it (x +) now"
+expect amended("A ❤\u{fe0f}'shed'", :replace(split("shed")), "barn") == "A ❤\u{fe0f}'barn'"
+
 test "only whole words match, in the same case" {
   target = each("cat", "500", "member", "the", "The category of")
   expect amended("The category: $1,500 a non-member", :strike, target) fails :missing(_)

@@ -285,8 +285,8 @@ const odd_words: List<Text> = [
   "9:30",
   "#2",
   "|",
-  `a\b`,
-  `6"x4`,
+  `1\2`,
+  `6"4`,
 ]
 
 // Whoever reads the phrase alone can tell what each of its marks leans on.

@@ -1,55 +1,119 @@
 // Wording as a list of words, so that an amendment can never match part of a word.
 import unicode
 
-// Punctuation at the edge of a word is a Word of its own, which leans on its neighbor.
-pub type Spacing = apart | joins_next | joins_previous
+// A mark of punctuation is a Word of its own, which leans on what it was typed against.
+pub type Spacing = apart | joins_next | joins_previous | joins_both
 
 pub data Word { text: Text, spacing: Spacing = :apart }
 
-// Apostrophes, hyphens and currency signs are left out on purpose: they belong to their word.
-fn is_opening(c: Char) -> Bool { c is '(' | '[' | '“' | '«' | '¿' | '¡' }
-
-fn is_closing(c: Char) -> Bool {
-  c is ')' | ']' | '”' | '»' | '.' | ',' | ';' | ':' | '!' | '?'
-}
-
-// Splits text at its spaces, and takes the punctuation off each end of each piece.
+// Splits text into words and marks. A word that stayed stuck to a mark would be overlooked, and an
+// amendment would take some other use of it for the only one.
 pub fn split(text: Str) -> List<Word> {
   normalized = unicode.nfc(text)
   pieces = unicode.words(normalized)
   var words = List<Word>()
   for at, piece in pieces {
-    (opening, rest) = unicode.split_prefix_where(piece, c => is_opening(c) or c == '"')
-    (core, closing) = unicode.split_suffix_where(rest, c => is_closing(c) or c == '"')
-
-    // Punctuation that was typed between spaces keeps them. At the edge of a phrase, as in
-    // ", and rakes", its neighbor is in the text that the phrase will join.
-    has_neighbor = not core.is_empty()
-      or (at == 0 and piece.chars.all(is_closing))
-      or (at == pieces.size - 1 and piece.chars.all(is_opening))
-    if not has_neighbor {
-      for i, mark in piece.char_list() {
-        words.push(Word { text: "{mark}", spacing: if i == 0 { :apart } else { :joins_previous } })
+    runs = runs_in(piece)
+    for i, run in runs {
+      if run.is_word {
+        words.push(Word { text: run.text })
+        continue
       }
 
-      continue
-    }
+      marks = run.text.char_list()
+      center = find_center(marks)
+      begins_phrase = at == 0 and marks.all(is_closing)
+      ends_phrase = at == pieces.size - 1 and marks.all(is_opening)
+      for place, mark in marks {
+        spacing: Spacing = match (i > 0, i < runs.size - 1) {
+          (true, false) => :joins_previous
+          (false, true) => :joins_next
+          (true, true) if place == center => :joins_both
+          (true, true) => if place < center { :joins_previous } else { :joins_next }
 
-    for mark in opening.chars { words.push(Word { text: "{mark}", spacing: :joins_next }) }
-    if not core.is_empty() { words.push(Word { text: core }) }
-    for mark in closing.chars {
-      words.push(Word { text: "{mark}", spacing: :joins_previous })
+          // Marks that were typed between spaces keep them. At the edge of a phrase, as in
+          // ", and rakes", their neighbor is in the text that the phrase will join.
+          _ if begins_phrase => :joins_previous
+          _ if ends_phrase => :joins_next
+          _ if place == center => :apart
+          else => if place < center { :joins_next } else { :joins_previous }
+        }
+
+        words.push(Word { text: "{mark}", spacing })
+      }
     }
   }
 
   words
 }
 
+// A word, or the marks beside one. The two kinds alternate.
+data Run { text: Text, is_word: Bool }
+
+fn runs_in(piece: Str) -> List<Run> {
+  chars = piece.char_list()
+  var runs = List<Run>(), previous: Char = ' '
+  for at, c in chars {
+    if at == 0 or not is_combining(c) {
+      is_word = is_in_word(previous, c, chars.get(at + 1) else ' ')
+      if runs.last()?.is_word != is_word { runs.push(Run { text: "", is_word }) }
+      previous = c
+    }
+
+    runs[runs.size - 1].text.push_char(c)
+  }
+
+  runs
+}
+
+// An accent, or a part of an emoji, goes with what's before it.
+fn is_combining(c: Char) -> Bool {
+  unicode.category(c) is :nonspacing_mark | :spacing_mark | :enclosing_mark | :format
+}
+
+fn is_in_word(previous: Char, c: Char, next: Char) -> Bool {
+  if is_word_part(c) { return true }
+
+  // As in "don't", "non-member" and "a.m."
+  if is_word_part(previous) and is_word_part(next) and "'’-‐‑._·&@".contains("{c}") { return true }
+
+  // As in "1,500" and "9:30". A dash or a bracket comes between two numbers.
+  if unicode.is_digit(previous) and unicode.is_digit(next) {
+    return unicode.category(c) is not :dash_punctuation | :open_punctuation | :close_punctuation
+  }
+
+  // As in "-5", ".5" and "#4", but not "wait--5" or "wait...5".
+  starts_amount = unicode.is_digit(next) or unicode.category(next) == :currency_symbol
+  starts_amount
+    and c is '-' | '−' | '+' | '.' | '#'
+    and previous != c
+    and not is_word_part(previous)
+}
+
+fn is_word_part(c: Char) -> Bool {
+  unicode.category(c) == :currency_symbol
+    or c is '%' | '‰' | '°'
+    or not (c.is_space() or unicode.is_punctuation_or_symbol(c))
+}
+
+fn is_opening(c: Char) -> Bool { c is '(' | '[' | '“' | '«' | '¿' | '¡' }
+
+fn is_closing(c: Char) -> Bool {
+  c is ')' | ']' | '”' | '»' | '.' | ',' | ';' | ':' | '!' | '?'
+}
+
+// Returns the mark that the others stand around, such as the dash in `(red)—"blue"` or in `(—)`.
+fn find_center(marks: [Char]) -> Int {
+  marks.find_where(mark => not (is_opening(mark) or is_closing(mark) or mark == '"')) else 0
+}
+
 // Returns what goes between two runs of words: a space, or nothing.
 pub fn gap(left: [Word], right: [Word]) -> Str {
   last = left.last() else return ""
   first = right.first() else return ""
-  if last.spacing == :joins_next or first.spacing == :joins_previous { "" } else { " " }
+  is_joined =
+    last.spacing is :joins_next | :joins_both or first.spacing is :joins_previous | :joins_both
+  if is_joined { "" } else { " " }
 }
 
 // Every word in order, with one space between two unless either leans on the other.
@@ -57,7 +121,7 @@ pub spec fn spelled(words: [Word]) -> [u8] {
   last = words.last() else return []
   rest = words[..words.size - 1]
   previous = rest.last() else return last.text.bytes
-  is_apart = previous.spacing != :joins_next and last.spacing != :joins_previous
+  is_apart = previous.spacing is :apart | :joins_previous and last.spacing is :apart | :joins_next
   spelled(rest) + (if is_apart { [' '] } else { [] }) + last.text.bytes
 }
 
