@@ -54,6 +54,17 @@ test "one member who is typed in two pieces can't make up a quorum" {
   expect outcome.adopted().is_empty() and outcome.error_lines() == [6]
 }
 
+test "an invisible character can't hide a word from an amendment, or make one member two" {
+  hidden = "amend B to M: insert \"Lock the sh\u{ad}ed.\" at end"
+  outcome = held([
+    each("{hidden}\nvote B: 2 for, 0 against", "arrive: Bo\u{200b}\nleave: Cy"),
+    to_barn,
+    carry_a,
+    carry_m,
+  ])
+  expect outcome.adopted().is_empty() and outcome.error_lines() == [5]
+}
+
 test "a rejected vote can be taken again" {
   outcome = held([to_barn, "leave: Bo", carry_a, "arrive: Bo", carry_a, carry_m])
   expect outcome.adopted() == ["Buy a barn."]
