@@ -1,3 +1,4 @@
+import unicode
 import ./words { split }
 
 fn malformed_lines(file: [u8]) -> List<Int> {
@@ -52,4 +53,20 @@ test "a continuation can't reach across a comment or a blank line" {
 test "bad bytes and control characters are reported on their own lines" {
   expect malformed_lines(concat(["motion M1: a\n| ", [u8(0xa3)], "\n| \u{1b}[2J"])) == [2, 3]
   expect malformed_lines("# note\rleave: Bo\n\u{202e}") == [1, 2]
+}
+
+test "an entry with any invisible character in a plain word is an error on that line" {
+  for code in 0..0x110000 {
+    c = Char.of(u32(code)) else continue
+    if not unicode.is_default_ignorable(c) { continue }
+
+    file = "arrive: Bo{c}\nmotion M{c}1: Go.\nmotion M2: Buy a {c}shed\n| and a g{c}ate."
+    expect malformed_lines(file) == [1, 2, 3, 4]
+  }
+}
+
+test "joiners that a script or an emoji needs are read, and a comment may hide a hyphen" {
+  wording = each("می\u{200c}شود", "क्\u{200d}ष", "❤\u{fe0f}", "👩\u{200d}🌾")
+  expect parse("# soft\u{ad}ly\nmotion M: {wording}")
+    == [Entry { line: 2, statement: :motion("M", split(wording)) }]
 }
