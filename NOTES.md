@@ -45,5 +45,7 @@
 - A resolution is printed as one paragraph, with single spaces and composed accents (NFC).
 - A control character other than a tab, or a mark that changes the direction of text, is an error,
   even in a comment. Its line counts as one that can't be recognized, whatever its keyword.
+  Outside a comment, so is an invisible character such as a soft hyphen, unless it's a joiner or a
+  selector that follows a character outside ASCII.
 - A motion whose own line is in error has no trace, and isn't named in the list of those withheld.
   The same goes for one whose label was named by an earlier line that's in error.

@@ -95,8 +95,9 @@ fn paragraphs(file: [u8]) -> List<Paragraph> {
     bytes = raw.strip_suffix("\r") else raw
     decoded = bytes.utf8_lossy()
     text = unicode.trim(decoded)
-    flaw = flaw_in(bytes)
-    if flaw is none and (text.is_empty() or text.starts_with("#")) {
+    is_comment = text.starts_with("#")
+    flaw = flaw_in(bytes) else if is_comment { none } else { invisible_in(text) }
+    if flaw is none and (text.is_empty() or is_comment) {
       can_continue = false
       continue
     }
@@ -119,12 +120,32 @@ fn flaw_in(line: [u8]) -> Text? {
   text = line.utf8() else return "this line isn't UTF-8"
   for c in text.chars {
     if c != '\t' and c.is_unsafe_to_print() {
-      return "this line has the control character U+{Int(c).hex(4).upper_ascii()}"
+      return "this line has the control character {code_point(c)}"
     }
   }
 
   none
 }
+
+// Words or names that look the same would be taken for different ones. But some scripts, and emoji,
+// are spelled with joiners and selectors.
+fn invisible_in(text: Str) -> Text? {
+  var follows_ascii = true
+  for c in text.chars {
+    if unicode.is_default_ignorable(c) {
+      is_joiner = c is '\u{200c}' | '\u{200d}' or unicode.category(c) == :nonspacing_mark
+      if follows_ascii or not is_joiner {
+        return "this line has the invisible character {code_point(c)}"
+      }
+    }
+
+    follows_ascii = Int(c) < 128
+  }
+
+  none
+}
+
+fn code_point(c: Char) -> Text { "U+{Int(c).hex(4).upper_ascii()}" }
 
 fn parse_statement(keyword: Keyword?, head: [Str], body: Str?) -> Statement {
   known = keyword else fail unknown_line(head.first() else "")
