@@ -133,6 +133,11 @@ test "once it's unknown who is in the room, no later vote is trusted" {
   expect outcome.adopted() == ["Buy a shed."] and outcome.error_lines() == [6, 9]
 }
 
+test "a departure that's run into another entry puts later votes in doubt" {
+  outcome = held([carry_m + each(" ", "\n| ") + "leave: Cy", next_motion])
+  expect outcome.adopted().is_empty() and outcome.error_lines() == [5]
+}
+
 test "a late entry withholds a motion that was already adopted" {
   outcome = held([to_barn, carry_m, each(carry_a, "withdraw M", `amend B to M: strike "a"`)])
   expect outcome.adopted().is_empty() and outcome.error_lines() == [7]
