@@ -61,6 +61,33 @@ test "a garbled line is reported, and never leads to a wrong resolution" (seed: 
   }
 }
 
+test "two entries that are run together never lead to a wrong resolution" (seed: u64) {
+  var rng = random.new(seed)
+  model = made_up_meeting(edit rng)
+  for _ in 0..8 {
+    at = rng.below(model.entries.size - 1)
+    (first, second) = (model.entries[at], model.entries[at + 1])
+
+    // Any words are good markup in a wording, and nearly any on the line of a name.
+    is_continued = rng.below(2) == 0
+    has_names = first.text.starts_with("arrive") or first.text.starts_with("leave")
+    if first.text.starts_with("motion") or (has_names and not is_continued) { continue }
+
+    var lines = copy model.lines
+    for line in first.first_line..second.last_line { lines[line] = "" }
+    lines[first.first_line - 1] = first.text
+    if is_continued {
+      lines[first.first_line] = "| {second.text}"
+    } else {
+      lines[first.first_line - 1].add(" {second.text}")
+    }
+
+    outcome = held(lines)
+    expect error_lines(outcome).has(first.first_line)
+    for each in printed(outcome) { expect model.resolutions().has(each) }
+  }
+}
+
 test "the made-up meetings reach nested amendments, rejected votes and errors" {
   var rng = random.new(1)
   models = List.filled_by(100, _ => made_up_meeting(edit rng))
