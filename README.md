@@ -86,7 +86,7 @@ is *withheld*: it isn't printed, and the output ends with a line that begins `IN
 |-|-|
 | A carried amendment's words are missing or ambiguous, or a count is more than those present | That motion |
 | A motion, amendment, vote or withdrawal is malformed, or its label is unknown, reused or closed | The motions that it names, and all that are open at that line |
-| An arrival or departure is malformed or impossible, or a line can't be recognized | The same, and all that are voted on later |
+| An arrival or departure is malformed, impossible or run into another malformed entry, or a line can't be recognized | The same, and all that are voted on later |
 | The quorum or the majority is missing, malformed or stated twice | Everything |
 
 Votes that come after an error in attendance aren't judged, and nor are lines about a motion or an

@@ -31,7 +31,12 @@ pub type Statement =
 
 // What could be made out of a malformed entry, which says how far the damage may reach. The labels
 // are all the words between the first one and the colon.
-pub data Malformed { message: Text, keyword: Keyword? = none, labels: List<Text> = [] }
+pub data Malformed {
+  message: Text,
+  keyword: Keyword? = none,
+  labels: List<Text> = [],
+  mentions_attendance: Bool = false,
+}
 
 pub fn Statement.labels(self) -> List<Text> {
   match self {
@@ -54,7 +59,8 @@ pub fn Statement.new_label(self) -> Text? {
 pub fn Statement.may_change_attendance(self) -> Bool {
   match self {
     :arrive(_) | :leave(_) => true
-    :malformed(malformed) => malformed.keyword is none | some(:arrive | :leave)
+    :malformed(malformed) =>
+      malformed.keyword is none | some(:arrive | :leave) or malformed.mentions_attendance
     :quorum(_) | :majority(_) | :motion(_, _) | :amend(_, _, _) | :vote(_, _) | :withdraw(_) =>
       false
   }
@@ -79,13 +85,24 @@ pub fn parse(file: [u8]) -> List<Entry> {
     if not paragraph.flaws.is_empty() { continue }
 
     statement = parse_statement(keyword, head_words, body) catch error {
-      :malformed(Malformed { message: error.message, keyword, labels })
+      :malformed(Malformed {
+        message: error.message,
+        keyword,
+        labels,
+        mentions_attendance: mentions_attendance(paragraph.text),
+      })
     }
 
     entries.push(Entry { line: paragraph.line, statement })
   }
 
   entries
+}
+
+// Whether an arrival or a departure may have been run into the text, by a lost line break or a
+// stray bar.
+fn mentions_attendance(text: Str) -> Bool {
+  text.split(':').any(part => unicode.words(part).last() is some("arrive" | "leave"))
 }
 
 fn paragraphs(file: [u8]) -> List<Paragraph> {
