@@ -22,6 +22,19 @@ test "a meeting's resolutions and errors are the model's" (seed: u64) {
     == model.problems.filter(each => each.1.starts_with("error")).map(each => each.0).sorted()
 }
 
+test "a motion that's passed over because of an earlier error is named as withheld" {
+  minutes = """
+    quorum: 3
+    majority: simple
+    arrive: Ann, Bo, Cy
+    motion 1: Buy a shed.
+    vote 1 3 for, 0 against
+    motion 3: Thank Ann.
+    vote 3: 3 for, 0 against
+    """
+  expect render(held([minutes])) == "INCOMPLETE: the minutes have 1 error. Withheld: 1, 3.\n"
+}
+
 // Returns an entry that's well formed, but contradicts the rest. Other kinds just get a stray mark.
 fn slip(entry: Str) -> Text {
   if entry.strip_prefix("arrive") is some(rest) { return "leave{rest}" }
