@@ -70,6 +70,10 @@ pub fn hold(entries: [Entry]) -> Outcome {
   claim reports_malformed(result.problems, entries)
   claim every motion in result.motions { reports_unapplied(result.problems, motion) }
 
+  // No motion goes missing, unless the rules do, and then there's an error.
+  claim has_each_motion(result.motions, entries)
+    or (result.motions.is_empty() and has_error(result.problems))
+
   // A motion is never withheld in silence.
   claim every motion in result.motions {
     if motion.is_withheld { has_error(result.problems) }

@@ -44,6 +44,17 @@ spec fn are_carried(motions: [Motion], entries: [Entry], count: Int, rules: Rule
   }
 }
 
+// Whether each motion that was read is there, by its label and its line.
+spec fn has_each_motion(motions: [Motion], entries: [Entry]) -> Bool {
+  every entry in entries {
+    if entry.statement is :motion(label, _) {
+      any motion in motions {
+        motion.main().label == label and motion.main().line == entry.line
+      }
+    }
+  }
+}
+
 spec fn has_error(problems: [Problem]) -> Bool {
   any each in problems { each.severity == :error }
 }
