@@ -47,5 +47,5 @@
   even in a comment. Its line counts as one that can't be recognized, whatever its keyword.
   Outside a comment, so is an invisible character such as a soft hyphen, unless it's a joiner or a
   selector that follows a character outside ASCII.
-- A motion whose own line is in error has no trace, and isn't named in the list of those withheld.
-  The same goes for one whose label was named by an earlier line that's in error.
+- A motion whose own line is malformed has no trace, and isn't named in the list of those withheld.
+  A label that's moved twice is named there twice.

@@ -56,6 +56,12 @@ type Meeting {
     }
   }
 
+  claim every method {
+    every i, was in old @motions {
+      @motions[i].main().label == was.main().label and @motions[i].main().line == was.main().line
+    }
+  }
+
 // Why an entry can't be played: a fault of its own, or an error that has been reported already.
 type Mistake = new_error(message: Text) | follows(error_line: Int)
 
@@ -98,6 +104,7 @@ pub fn hold(entries: [Entry]) -> Outcome {
     invariant if meeting.room_error is none { meeting.room.size == head_count(entries[..at]) }
     invariant are_carried(meeting.motions, entries, at, rules)
     invariant reports_malformed(meeting.problems, entries[..at])
+    invariant has_each_motion(meeting.motions, entries[..at])
 
     meeting.enter(entry) catch mistake { meeting.recover(entry, mistake) }
   }
@@ -109,6 +116,7 @@ pub fn hold(entries: [Entry]) -> Outcome {
     invariant every each in motions { is_explained(each, problems) }
     invariant every done in motions[..at] { reports_unapplied(problems, done) }
     invariant are_carried(motions, entries, entries.size, rules)
+    invariant has_each_motion(motions, entries)
 
     motion.adjourn(entries[entries.size - 1].line)
     problems.append(problem.in_history(motion, rules))
@@ -271,8 +279,17 @@ fn Meeting.find_open(self, label: Str) -> Place {
 // Reports an entry that couldn't be played, and withholds all that it could have been meant for.
 fn Meeting.recover(edit self, entry: Entry, mistake: Mistake) {
   proved require mistake is :new_error(_) or has_error(@problems)
-  claim @motions.size == (old @motions).size
   claim every i, was in old @motions { @motions[i].questions == was.questions }
+
+  // The only new motion is the entry's own, as it was moved.
+  claim if entry.statement is :motion(label, wording) {
+    @motions.size == (old @motions).size + 1
+      and @motions[@motions.size - 1].questions.size == 1
+      and @motions[@motions.size - 1].main().is_moved(label, entry.line, wording)
+  } else {
+    @motions.size == (old @motions).size
+  }
+
   claim if mistake is :new_error(message) {
     @problems == old @problems + [Problem { line: entry.line, severity: :error, message }]
   }
@@ -295,6 +312,9 @@ fn Meeting.recover(edit self, entry: Entry, mistake: Mistake) {
 
   statement = entry.statement
   if @room_error is none and statement.may_change_attendance() { @room_error = error_line }
+
+  // No label leads to this motion, but it's kept so that the report can name it.
+  if statement is :motion(label, wording) { @motions.push(Motion(label, entry.line, wording)) }
 
   // Even a label that's known may be a slip for another.
   for edit motion in @motions[@settled_count..] {

@@ -155,9 +155,10 @@ test "a label that's moved twice is an error, and neither use of it is judged" {
   expect outcome.motions[0].questions.map(question => question.status) == [:adopted, :lapsed]
 }
 
-test "a motion whose label was named by an earlier error is left out" {
+test "a motion whose label was named by an earlier error is withheld" {
   outcome = held([carry_m, "withdraw N", next_motion])
-  expect outcome.motions.size == 1 and outcome.error_lines() == [6]
+  expect outcome.motions.map(motion => motion.is_withheld) == [false, true]
+  expect outcome.error_lines() == [6]
 }
 
 test "a motion is withheld because of the first error that reaches it" {

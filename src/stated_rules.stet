@@ -21,6 +21,10 @@ pub spec fn are_stated(entries: [Entry], rules: Rules) -> Bool {
 // the problems here, since it's reported with the others.
 pub fn find(entries: [Entry], edit problems: List<Problem>) -> Rules? {
   claim if result is some(rules) { are_stated(entries, rules) }
+  claim if result is none {
+    problems.any(each => each.severity == :error)
+      or entries.any(entry => entry.statement is :malformed(_))
+  }
 
   quorum = only_statement(entries, :quorum, edit problems)
   majority = only_statement(entries, :majority, edit problems)
@@ -29,6 +33,9 @@ pub fn find(entries: [Entry], edit problems: List<Problem>) -> Rules? {
 }
 
 fn only_statement(entries: [Entry], rule: Keyword, edit problems: List<Problem>) -> Statement? {
+  claim (old problems).is_prefix_of(problems)
+  claim if result is none { problems.any(each => each.severity == :error) }
+
   stated = entries.filter(entry => states(entry.statement, rule))
   first = stated.first() else {
     problems.push(Problem { line: 1, message: "the minutes need a line \"{rule.form}\"" })
