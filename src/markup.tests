@@ -70,3 +70,12 @@ test "joiners that a script or an emoji needs are read, and a comment may hide a
   expect parse("# soft\u{ad}ly\nmotion M: {wording}")
     == [Entry { line: 2, statement: :motion("M", split(wording)) }]
 }
+
+fn labels_kept(file: [u8]) -> Int { parse(file).sum(entry => entry.statement.labels().size) }
+
+test "a long entry in the wrong encoding doesn't keep its words again for each bad line" {
+  var file = copy "motion M Buy".bytes
+  for _ in 0..100 { file.extend(concat(["\n| caf", [u8(0xe9)]])) }
+  expect malformed_lines(file).size == 100
+  expect labels_kept(file) == 102
+}
