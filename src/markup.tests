@@ -79,3 +79,17 @@ test "a long entry in the wrong encoding doesn't keep its words again for each b
   expect malformed_lines(file).size == 100
   expect labels_kept(file) == 102
 }
+
+table Line    | text: Str {
+  motion      | "motion M: a b"
+  no_colon    | "motion M a b"
+  continued   | "| a b"
+  flawed      | "| a \u{7}"
+  flawed_head | "vote M \u{7}"
+  blank       | ""
+}
+
+test "the entries never hold more labels than the file has words" (lines: List<Line>) {
+  file = lines.map(line => line.text).join("\n")
+  expect labels_kept(file) <= file.words().count()
+}
