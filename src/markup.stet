@@ -78,8 +78,10 @@ pub fn parse(file: [u8]) -> List<Entry> {
     labels: List<Text> = head_words[min(1, head_words.size)..].map(word => "{word}")
 
     // Such a line may hide another, as after a bare carriage return, so its keyword isn't trusted.
-    for (line, message) in paragraph.flaws {
-      entries.push(Entry { line, statement: :malformed(Malformed { message, labels }) })
+    // The labels may be a whole wording, so only the first flaw carries them.
+    for at, (line, message) in paragraph.flaws {
+      malformed = Malformed { message, labels: if at == 0 { labels } else { [] } }
+      entries.push(Entry { line, statement: :malformed(malformed) })
     }
 
     if not paragraph.flaws.is_empty() { continue }
