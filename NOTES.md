@@ -10,6 +10,21 @@
   changes nothing. If the question was adopted, there's a warning.
 - **Is a bad target an error if the amendment wasn't adopted?** It's reported as a warning, since no
   wording depends on it. That's normal for the loser of two rival amendments to the same words.
+- **Should the file list its members?** It doesn't, so whatever looks like a name is counted, and a
+  quorum can be met wrongly with no warning. `arrive: Ann Lee, Chair` and `arrive: Lee, Ann` are two
+  members each, and so is one who arrives twice under two spellings. A roll would stop that, at the
+  cost of a new entry in every file.
+- **Can a comment follow a motion on its line?** No: in `motion M: Go. # Bo objects`, it's wording,
+  and is printed. So is an entry after a stray `|`, as in `| leave: Bo`, and then Bo stays in the
+  room. Refusing them would also refuse wording such as "the # of plots" and "annual leave: 20 days".
+- **Does a near match make a target ambiguous?** No. "shed" is changed without a warning beside
+  "Shed", "shed's", "shed-door" or "shed.Then", and so is "clerk's" beside "clerk’s".
+- **Are a target's words judged when it's moved, too?** Only when it's decided. If it was ambiguous,
+  and another amendment has since removed one place, it's applied to the other.
+- **Does an impossible arrival put earlier votes in doubt?** They stand, though one who arrives while
+  "in the room" may have left before them. Only later votes are withheld.
+- **Does a carried inner amendment that doesn't fit matter, if its parent then fails?** It's still
+  an error and withholds the motion, though no wording depends on it.
 
 ## Rules that must always hold
 1. A vote taken without a quorum in the room adopts nothing, defeats nothing and changes no text.
@@ -42,6 +57,8 @@
 - Spaces and marks separate words, and each mark can be amended apart from its word. That includes
   an apostrophe at a word's edge, which can't be told from a single quote. But these are one word
   each: "don't", "non-member", "a.m.", "Q&A", "1,500", "9:30", "1/2", "£5", "5%", "-5" and "#4".
+- A straight quote, a dash, a slash or the like at the edge of an amendment's words is printed with a
+  space between it and the text that it joins. To avoid that, replace the word beside it too.
 - A resolution is printed as one paragraph, with single spaces and composed accents (NFC).
 - A control character other than a tab, or a mark that changes the direction of text, is an error,
   even in a comment. Its line counts as one that can't be recognized, whatever its keyword.

@@ -50,7 +50,8 @@ a bad command line or a file that can't be read, and 3 if the output couldn't be
 
 A file is UTF-8, with one entry on each line, in the order that things happened. Indentation and
 blank lines mean nothing. A line that begins with `#` is a comment, and one that begins with `|`
-continues the line directly above it.
+continues the line directly above it. A comment needs a line of its own, or it's read as part of the
+entry.
 
 | Entry | Meaning |
 |-|-|
@@ -94,7 +95,8 @@ amendment that couldn't be read. So mending one error may uncover another.
 
 ## What's proved and what's tested
 The proofs start from the entries that were read from the file, and end at standard output. They
-cover every call that returns. Reading the file into entries is only tested.
+cover every call that returns. Reading the file into entries is only tested. So the proofs take it on
+trust that each name is one member, and that the text was split into the words that a reader sees.
 
 **Votes.** Proved:
 - No motion or amendment is adopted unless the minutes have a vote on its label that meets their own
@@ -121,6 +123,8 @@ cover every call that returns. Reading the file into entries is only tested.
 - Recovering from an entry that can't be played changes no question, and withholds every motion
   that's open or that it names. After an error in attendance, each motion that's voted on is
   withheld. Which labels an entry names, and whether it could be about attendance, is only tested.
+- No well-formed motion goes missing, unless an error withholds everything. That a withheld one is
+  named in the notice is only tested.
 - A withheld motion stays withheld, and none is withheld unless there's an error.
 
 **Output.** Proved:
@@ -139,7 +143,10 @@ the other exit codes.
   compared with an independent model (src/made_up.tests). They vary the quorum and the majority, and
   have abstentions, punctuation, comments and continued lines.
 - With one entry garbled, such a meeting has to report that line, print no wrong resolution, and
-  keep those that were adopted above it, unless the entry was a rule.
+  keep those that were adopted above it, unless the entry was a rule. Nor may it print a wrong one
+  when two entries are run together, unless the second becomes part of a wording or a name.
+- Lists of names that are typed in many ways have to give the true head count or an error. Every mark
+  in Unicode is tried against a word, and every invisible character inside one.
 - Scripts run the built program on 50,000 motions, on amendments nested 100,000 deep, and on a full
   disk.
 
