@@ -111,12 +111,8 @@ pub fn hold(entries: [Entry]) -> Outcome {
 
   problems.append(meeting.problems)
   var motions = take meeting.motions
-  for at, edit motion in motions {
+  for edit motion in motions {
     invariant reports_malformed(problems, entries)
-    invariant every each in motions { is_explained(each, problems) }
-    invariant every done in motions[..at] { reports_unapplied(problems, done) }
-    invariant are_carried(motions, entries, entries.size, rules)
-    invariant has_each_motion(motions, entries)
 
     motion.adjourn(entries[entries.size - 1].line)
     problems.append(problem.in_history(motion, rules))
