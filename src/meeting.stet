@@ -111,8 +111,12 @@ pub fn hold(entries: [Entry]) -> Outcome {
 
   problems.append(meeting.problems)
   var motions = take meeting.motions
-  for edit motion in motions {
+  for at, edit motion in motions {
     invariant reports_malformed(problems, entries)
+
+    // A motion that's withheld for its own amendment only gets its error in this loop.
+    invariant every each in motions { is_explained(each, problems) }
+    invariant every done in motions[..at] { reports_unapplied(problems, done) }
 
     motion.adjourn(entries[entries.size - 1].line)
     problems.append(problem.in_history(motion, rules))
