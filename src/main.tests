@@ -60,6 +60,27 @@ test "an error exits with 1, and the output says that it's incomplete" with scen
   })
 }
 
+test "a departure after a stray bar is an error, and not wording" with scenarios {
+  business = """
+    motion M1: Buy a mower.
+    vote M1: 3 for, 0 against
+    motion M2: Go.
+      | leave: Bo
+    vote M2: 2 for, 0 against
+    motion M3: Stay.
+    vote M3: 2 for, 0 against
+    """
+  stdout = """
+    Resolution M1 (line 5: 3 for, 0 against; 3 present)
+      Buy a mower.
+
+    INCOMPLETE: the minutes have 1 error. Withheld: M2, M3.
+
+    """
+  stderr = "in:7: error: this looks like an entry, so remove the bar or break the line elsewhere\n"
+  expect_run("in", business, CommandResult { exit_code: 1, stdout, stderr })
+}
+
 test "the trace comes before the resolutions" with scenarios {
   stdout = """
     Trace of M (adopted)
