@@ -50,6 +50,62 @@ test "a continuation can't reach across a comment or a blank line" {
   expect malformed_lines("motion M1: a\n{each("", "# note")}\n| b") == [3]
 }
 
+table sample(keyword: Keyword) -> Str {
+  :quorum   => "quorum: 3"
+  :majority => "majority: simple"
+  :arrive   => "arrive: Ann,"
+  :leave    => "leave: Bo"
+  :motion   => "motion M: Go."
+  :amend    => `amend A to M: strike "Go"`
+  :vote     => "vote M: 2 for, 0 against"
+  :withdraw => "withdraw M"
+}
+
+test "no entry swallows a line that begins with a head and its colon, however it's spaced" {
+  above = sample(each(Keyword.all))
+  space = each(" ", "  ", "\t", "\u{a0}")
+  for keyword in Keyword.all {
+    (head, some(body)) = sample(keyword).cut(':') else continue
+    spaced = " | {head} :{body}".replace(" ", space)
+    for stray in ["|{head}:", "| {head}:{body}", spaced, "{spaced}\n| and more"] {
+      entries = parse("{above}\n{stray}")
+      expect entries.map(entry => entry.line) == [1, 2]
+      expect entries[0] == parse(above)[0]
+      expect entries[1].statement is :malformed(malformed)
+        and malformed.keyword is none
+        and malformed.labels.join(" ") == (head.cut(' ').1 else "")
+        and malformed.message.contains("remove the bar")
+    }
+  }
+}
+
+test "each stray bar is reported, even in quotes or beside another fault" {
+  expect malformed_lines("amend A to M: insert \"annual\n| leave: 20 days\" at end") == [1, 2]
+  expect malformed_lines("motion M: Go.\n| leave: Bo\n| arrive: Di") == [2, 3]
+  expect malformed_lines("motion M: Go.\n| leave: Bo,\n| Cy\u{7}") == [2, 3]
+  expect parse("motion M: Go.\n| leave: Bo\u{7}").map(entry => entry.line) == [1, 2]
+  expect parse("\n| leave: Bo") == parse("motion M: Go.\n| leave: Bo")[1..]
+}
+
+test "a continued line that doesn't begin with a whole head is wording" {
+  text = each(
+    "annual leave: 20 days",
+    "leave Bo",
+    "leave early: no",
+    "Leave: 20 days",
+    "leaves: raked",
+    "vote: yes",
+    "vote at 9:30",
+    "motion: carried",
+    "amend rule 4: no dogs",
+    "amend A of M: no",
+    "withdraw funds",
+    "withdraw funds: £5",
+  )
+  expect parse("motion M: Note\n| {text}")
+    == [Entry { line: 1, statement: :motion("M", split("Note {text}")) }]
+}
+
 test "bad bytes and control characters are reported on their own lines" {
   expect malformed_lines(concat(["motion M1: a\n| ", [u8(0xa3)], "\n| \u{1b}[2J"])) == [2, 3]
   expect malformed_lines("# note\rleave: Bo\n\u{202e}") == [1, 2]

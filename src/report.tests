@@ -81,10 +81,13 @@ test "two entries that are run together never lead to a wrong resolution" (seed:
     at = rng.below(model.entries.size - 1)
     (first, second) = (model.entries[at], model.entries[at + 1])
 
-    // Any words are good markup in a wording, and nearly any on the line of a name.
     is_continued = rng.below(2) == 0
+    is_stray = is_continued and not second.text.starts_with("withdraw")
+
+    // Any other entry is good markup in a wording, and nearly any on the line of a name.
     has_names = first.text.starts_with("arrive") or first.text.starts_with("leave")
-    if first.text.starts_with("motion") or (has_names and not is_continued) { continue }
+    if first.text.starts_with("motion") and not is_stray { continue }
+    if has_names and not is_continued { continue }
 
     var lines = copy model.lines
     for line in first.first_line..second.last_line { lines[line] = "" }
@@ -96,7 +99,7 @@ test "two entries that are run together never lead to a wrong resolution" (seed:
     }
 
     outcome = held(lines)
-    expect error_lines(outcome).has(first.first_line)
+    expect error_lines(outcome).has(first.first_line + if is_stray { 1 } else { 0 })
     for each in printed(outcome) { expect model.resolutions().has(each) }
   }
 }
