@@ -53,6 +53,12 @@ blank lines mean nothing. A line that begins with `#` is a comment, and one that
 continues the line directly above it. A comment needs a line of its own, or it's read as part of the
 entry.
 
+A `|` line is an error if it begins with the whole head of an entry, colon included, as `| leave: Bo`
+and `| vote M1: ...` do, even inside an amendment's quotes. It counts as a line that can't be
+recognized, and the entry above is read without it. Remove the bar, or break the line elsewhere.
+Further along a line, as in `annual leave: 20 days`, such words are wording. So is `| withdraw A1`,
+which has no colon.
+
 | Entry | Meaning |
 |-|-|
 | `quorum: 4` | The fewest members who must be in the room for a vote to count. State it once. |
@@ -144,7 +150,8 @@ the other exit codes.
   have abstentions, punctuation, comments and continued lines.
 - With one entry garbled, such a meeting has to report that line, print no wrong resolution, and
   keep those that were adopted above it, unless the entry was a rule. Nor may it print a wrong one
-  when two entries are run together, unless the second becomes part of a wording or a name.
+  when two entries are run together, unless the second becomes part of a wording or a name. Each
+  kind of head is tried after a stray `|`, below each kind of entry.
 - Lists of names that are typed in many ways have to give the true head count or an error. Every mark
   in Unicode is tried against a word, and every invisible character inside one.
 - Scripts run the built program on 50,000 motions, on amendments nested 100,000 deep, and on a full

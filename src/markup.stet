@@ -66,7 +66,8 @@ pub fn Statement.may_change_attendance(self) -> Bool {
   }
 }
 
-// A line with the lines that continue it. Its flaws are lines that couldn't be read as text.
+// A line with the lines that continue it. Its flaws are lines that couldn't be read as text, or
+// that have an entry after a stray bar.
 type Paragraph { line: Int, text: Text, flaws: List<(Int, Text)> = [] }
 
 pub fn parse(file: [u8]) -> List<Entry> {
@@ -101,8 +102,7 @@ pub fn parse(file: [u8]) -> List<Entry> {
   entries
 }
 
-// Whether an arrival or a departure may have been run into the text, by a lost line break or a
-// stray bar.
+// Whether an arrival or a departure may have been run into the text, as by a lost line break.
 fn mentions_attendance(text: Str) -> Bool {
   text.split(':').any(part => unicode.words(part).last() is some("arrive" | "leave"))
 }
@@ -115,13 +115,17 @@ fn paragraphs(file: [u8]) -> List<Paragraph> {
     decoded = bytes.utf8_lossy()
     text = unicode.trim(decoded)
     is_comment = text.starts_with("#")
-    flaw = flaw_in(bytes) else if is_comment { none } else { invisible_in(text) }
+    var flaw = flaw_in(bytes) else if is_comment { none } else { invisible_in(text) }
     if flaw is none and (text.is_empty() or is_comment) {
       can_continue = false
       continue
     }
 
-    if can_continue and text.strip_prefix("|") is some(rest) {
+    after_bar = text.strip_prefix("|")
+    if after_bar is some(rest) and begins_with_head(rest) {
+      found.push(Paragraph { line, text: rest })
+      flaw = flaw else "this looks like an entry, so remove the bar or break the line elsewhere"
+    } else if can_continue and after_bar is some(rest) {
       found[found.size - 1].text.add("\n{rest}")
     } else {
       found.push(Paragraph { line, text })
@@ -132,6 +136,16 @@ fn paragraphs(file: [u8]) -> List<Paragraph> {
   }
 
   found
+}
+
+// A withdrawal has no colon, so it can't be told from wording such as "withdraw funds".
+fn begins_with_head(text: Str) -> Bool {
+  (head, some(_)) = text.cut(':') else return false
+  match unicode.words(head) {
+    ["quorum" | "majority" | "arrive" | "leave"] => true
+    ["motion" | "vote", _] | ["amend", _, "to", _] => true
+    else => false
+  }
 }
 
 // Wording is printed to a terminal, so it mustn't be able to hide or rearrange what's shown.

@@ -43,9 +43,13 @@ test "a majority of members present is judged by all who are in the room" {
 }
 
 test "a comment or an entry that strays into a list of names can't make up a quorum" {
-  arrival = each("arrive: Bo  # late, sorry", "arrive: Bo #late, sorry", "arrive: Bo\n| leave: Bo")
+  (arrival, line) = each(
+    ("arrive: Bo  # late, sorry", 6),
+    ("arrive: Bo #late, sorry", 6),
+    ("arrive: Bo\n| leave: Bo", 7),
+  )
   outcome = held(["leave: Bo, Cy", arrival, carry_m])
-  expect outcome.adopted().is_empty() and outcome.error_lines() == [6]
+  expect outcome.adopted().is_empty() and outcome.error_lines() == [line]
 }
 
 test "one member who is typed in two pieces can't make up a quorum" {
@@ -134,8 +138,13 @@ test "once it's unknown who is in the room, no later vote is trusted" {
 }
 
 test "a departure that's run into another entry puts later votes in doubt" {
-  outcome = held([carry_m + each(" ", "\n| ") + "leave: Cy", next_motion])
+  outcome = held(["{carry_m} leave: Cy", next_motion])
   expect outcome.adopted().is_empty() and outcome.error_lines() == [5]
+}
+
+test "a stray bar puts later votes in doubt, but not the one above it" {
+  outcome = held([carry_m, "| leave: Cy", next_motion])
+  expect outcome.adopted() == ["Buy a shed."] and outcome.error_lines() == [6]
 }
 
 test "a late entry withholds a motion that was already adopted" {
