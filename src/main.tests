@@ -81,6 +81,40 @@ test "a departure after a stray bar is an error, and not wording" with scenarios
   expect_run("in", business, CommandResult { exit_code: 1, stdout, stderr })
 }
 
+test "a note after a motion is an error, and isn't published" with scenarios {
+  business = """
+    motion M1: Go. # Bo objects
+    vote M1: 2 for, 0 against
+    motion M2: Buy a mower.
+    vote M2: 3 for, 0 against
+    """
+  stdout = """
+    Resolution M2 (line 7: 3 for, 0 against; 3 present)
+      Buy a mower.
+
+    INCOMPLETE: the minutes have 1 error.
+
+    """
+  stderr =
+    "in:4: error: a # in this motion looks like a comment, and a comment needs its own line\n"
+  expect_run("in", business, CommandResult { exit_code: 1, stdout, stderr })
+}
+
+test "wording that only resembles a comment or an entry is printed" with scenarios {
+  business = """
+    motion M: The warden of plot #4 gets annual leave: 20 days, and may
+      | vote on the "#SaveOurShed" appeal, and
+      | withdraw funds.
+    amend A to M: insert "and the #Compost drive" after "appeal"
+    vote A: 3 for, 0 against
+    vote M: 3 for, 0 against
+    """
+  stdout = "Resolution M (line 9: 3 for, 0 against; 3 present)\n"
+    + "  The warden of plot #4 gets annual leave: 20 days, and may vote on the \"#SaveOurShed\" "
+    + "appeal and the #Compost drive, and withdraw funds.\n"
+  expect_run("in", business, CommandResult { stdout })
+}
+
 test "the trace comes before the resolutions" with scenarios {
   stdout = """
     Trace of M (adopted)
