@@ -106,6 +106,32 @@ test "a continued line that doesn't begin with a whole head is wording" {
     == [Entry { line: 1, statement: :motion("M", split("Note {text}")) }]
 }
 
+test "a comment without a line of its own makes any entry malformed" {
+  entry = sample(each(Keyword.all))
+  for space in [" ", "\t", "\u{a0}", "\n|", "\n  | "] {
+    for note in ["#", "# Bo objects", "#Bo objects", "# 4 object", "##4", "#-4", "#é", "#\n|4"] {
+      expect malformed_lines("{entry}{space}{note}") == [1]
+      (head, some(body)) = entry.cut(':') else continue
+      expect malformed_lines("{head}:{note}\n|{body}") == [1]
+      expect malformed_lines("{head}:{space}{note}\n|{body}") == [1]
+    }
+  }
+}
+
+test "a # is wording before a digit, or against what's before it" {
+  text = each("#4", "#4b", "#٤", "C#", "C# minor", `"#SaveOurShed"`, "(# of plots)")
+  expect parse("motion M:{text} and {text}\n|{text}")
+    == [Entry { line: 1, statement: :motion("M", split("{text} and {text} {text}")) }]
+}
+
+test "any # is wording inside an amendment's quotes" {
+  expect parse("amend A to M: replace \"# of\" with \"the #\n|#Compost\"")[0].statement
+    == :amend("A", "M", Change {
+      action: :replace(split("# of")),
+      wording: split("the # #Compost"),
+    })
+}
+
 test "bad bytes and control characters are reported on their own lines" {
   expect malformed_lines(concat(["motion M1: a\n| ", [u8(0xa3)], "\n| \u{1b}[2J"])) == [2, 3]
   expect malformed_lines("# note\rleave: Bo\n\u{202e}") == [1, 2]
