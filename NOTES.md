@@ -14,8 +14,6 @@
   quorum can be met wrongly with no warning. `arrive: Ann Lee, Chair` and `arrive: Lee, Ann` are two
   members each, and so is one who arrives twice under two spellings. A roll would stop that, at the
   cost of a new entry in every file.
-- **Can a comment follow a motion on its line?** No: in `motion M: Go. # Bo objects`, it's wording,
-  and is printed. Refusing it would also refuse wording such as "the # of plots".
 - **Does a near match make a target ambiguous?** No. "shed" is changed without a warning beside
   "Shed", "shed's", "shed-door" or "shed.Then", and so is "clerk's" beside "clerk’s".
 - **Are a target's words judged when it's moved, too?** Only when it's decided. If it was ambiguous,

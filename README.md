@@ -50,8 +50,12 @@ a bad command line or a file that can't be read, and 3 if the output couldn't be
 
 A file is UTF-8, with one entry on each line, in the order that things happened. Indentation and
 blank lines mean nothing. A line that begins with `#` is a comment, and one that begins with `|`
-continues the line directly above it. A comment needs a line of its own, or it's read as part of the
-entry.
+continues the line directly above it.
+
+A comment needs a line of its own. So a motion is malformed if it has a `#` that isn't followed by a
+digit, and that follows a space or begins the wording or a continued line. That refuses
+`the # of plots` too. `#4`, `C#` and `"#SaveOurShed"` are wording, and so is any `#` inside an
+amendment's quotes.
 
 A `|` line is an error if it begins with the whole head of an entry, colon included, as `| leave: Bo`
 and `| vote M1: ...` do, even inside an amendment's quotes. It counts as a line that can't be

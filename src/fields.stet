@@ -139,7 +139,26 @@ pub fn tally(text: Str) -> Tally {
   }
 }
 
-pub fn wording(text: Str) -> List<Word> {
+pub fn motion(text: Str) -> List<Word> {
+  if text.has('#') and unicode.words(text).any(begins_comment) {
+    fail SyntaxError {
+      message: "a # in this motion looks like a comment, and a comment needs its own line",
+    }
+  }
+
+  wording(text)
+}
+
+// "#4" is a number.
+fn begins_comment(word: Str) -> Bool {
+  match word.char_list() {
+    ['#'] => true
+    ['#', next, ..] => not unicode.is_digit(next)
+    else => false
+  }
+}
+
+fn wording(text: Str) -> List<Word> {
   found = words.split(text)
   if found.is_empty() { fail SyntaxError { message: "the wording is empty" } }
   found

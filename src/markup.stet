@@ -187,7 +187,7 @@ fn parse_statement(keyword: Keyword?, head: [Str], body: Str?) -> Statement {
     (:majority, [_], some(text)) => :majority(fields.majority(text))
     (:arrive, [_], some(text)) => :arrive(fields.names(text))
     (:leave, [_], some(text)) => :leave(fields.names(text))
-    (:motion, [_, label], some(text)) => :motion(label, fields.wording(text))
+    (:motion, [_, label], some(text)) => :motion(label, fields.motion(text))
     (:amend, [_, label, "to", parent], some(text)) => :amend(label, parent, fields.amendment(text))
     (:vote, [_, label], some(text)) => :vote(label, fields.tally(text))
     (:withdraw, [_, label], none) => :withdraw(label)
