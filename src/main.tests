@@ -5,8 +5,8 @@ import ./made_up { made_up_meeting }
 const opening = "quorum: 3\nmajority: simple\narrive: Ann, Bo, Cy\n"
 
 // Runs the command on a file named "in", in which `business` begins at line 4.
-fn expect_run(arguments: Str, business: Str, expected: CommandResult) {
-  scenarios.run(main, autostart: false, files: [("in", opening + business)], () => {
+fn expect_run(arguments: Str, business: Str, expected: CommandResult, top: Str = opening) {
+  scenarios.run(main, autostart: false, files: [("in", top + business)], () => {
     expect run_command(arguments) == expected
   })
 }
@@ -113,6 +113,49 @@ test "wording that only resembles a comment or an entry is printed" with scenari
     + "  The warden of plot #4 gets annual leave: 20 days, and may vote on the \"#SaveOurShed\" "
     + "appeal and the #Compost drive, and withdraw funds.\n"
   expect_run("in", business, CommandResult { stdout })
+}
+
+test "either apostrophe finds a word, and each is printed as it was typed" with scenarios {
+  business = """
+    motion M: Pay the clerk’s fee from the club's funds.
+    amend A to M: insert "annual" after "clerk's"
+    vote A: 3 for, 0 against
+    amend B to M: replace "club’s" with "society’s"
+    vote B: 3 for, 0 against
+    vote M: 3 for, 0 against
+    """
+  stdout = """
+    Resolution M (line 9: 3 for, 0 against; 3 present)
+      Pay the clerk’s annual fee from the society’s funds.
+
+    """
+  expect_run("in", business, CommandResult { stdout })
+}
+
+test "a word that's there with each apostrophe is ambiguous" with scenarios {
+  business = """
+    motion M: Pay the clerk’s fee and the clerk's fare.
+    amend A to M: replace "clerk's" with "chair's"
+    vote A: 3 for, 0 against
+    vote M: 3 for, 0 against
+    """
+  expect_run("in", business, CommandResult {
+    exit_code: 1,
+    stdout: "INCOMPLETE: the minutes have 1 error. Withheld: M.\n",
+    stderr: "in:5: error: A was carried at line 6, but can't be applied: "
+      + "\"clerk's\" is in M more than once\n",
+  })
+}
+
+test "a name that's typed with each apostrophe is one member" with scenarios {
+  top = "quorum: 3\nmajority: simple\narrive: Ann, Pat O’Neill\n"
+  expected = CommandResult {
+    exit_code: 1,
+    stdout: "INCOMPLETE: the minutes have 1 error. Withheld: M.\n",
+    stderr: "in:4: error: Pat O'Neill arrives, but is already in the room\n",
+  }
+
+  expect_run("in", "arrive: Pat O'Neill\nmotion M: Go.\nvote M: 2 for, 0 against", expected, top)
 }
 
 test "the trace comes before the resolutions" with scenarios {
