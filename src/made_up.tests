@@ -77,6 +77,8 @@ fn Item.sought(self, wording: [Text]) -> List<Text> {
   if @kind == :strike { wording } else { @target }
 }
 
+fn curled(tokens: [Text]) -> List<Text> { tokens.map(token => token.replace("'", "’")) }
+
 // Returns each way of cutting the text into what's kept before the change, what goes and the rest.
 fn cuts(text: [Text], item: Item, wording: [Text]) -> List<Cut> {
   if item.kind == :start { return [Cut { before: [], removed: [], after: text }] }
@@ -85,12 +87,13 @@ fn cuts(text: [Text], item: Item, wording: [Text]) -> List<Cut> {
   sought = item.sought(wording)
   var found = List<Cut>()
   for at in 0..text.size {
-    if text[at..].first_items(sought.size) != sought { continue }
+    there = text[at..].first_items(sought.size)
+    if curled(there) != curled(sought) { continue }
     var cut = Cut { before: text[..at], removed: [], after: text[at + sought.size..] }
     match item.kind {
-      :before => cut.after = sought + cut.after
-      :after => cut.before.extend(sought)
-      else => cut.removed = sought
+      :before => cut.after = there + cut.after
+      :after => cut.before.extend(there)
+      else => cut.removed = there
     }
 
     found.push(cut)
@@ -289,6 +292,16 @@ const odd_words: List<Text> = [
   `6"4`,
 ]
 
+// Each apostrophe may have been typed or pasted.
+fn retyped(text: Str, edit rng: random.Rng) -> Text {
+  var typed = ""
+  for c in text.chars {
+    if c is '\'' | '’' { typed.add(["'", "’"][rng.below(2)]) } else { typed.push_char(c) }
+  }
+
+  typed
+}
+
 // Whoever reads the phrase alone can tell what each of its marks leans on.
 fn phrase(edit rng: random.Rng, most: Int) -> List<Text> {
   var tokens: List<Text> = if rng.below(10) == 0 { [","] } else { [] }
@@ -298,6 +311,7 @@ fn phrase(edit rng: random.Rng, most: Int) -> List<Text> {
       0 => tokens.append(["(", word, ")"])
       1 => tokens.append([word, ","])
       2 => tokens.append([word, "."])
+      3 => tokens.push(retyped("o'w{rng.below(2)}'s", edit rng))
       else => tokens.push(word)
     }
   }
@@ -308,7 +322,7 @@ fn phrase(edit rng: random.Rng, most: Int) -> List<Text> {
 // Types an entry, and returns its line. It may be continued at any of its separators.
 fn Model.write(edit self, text: Str, edit rng: random.Rng, separator: Str = " ") -> Int {
   if rng.below(10) == 0 {
-    @lines.push(if rng.below(2) == 0 { "" } else { "  # leave: Member 0" })
+    @lines.push(if rng.below(2) == 0 { "" } else { "  # leave: O'Neill 0" })
   }
 
   @lines.push(" ".repeat(rng.below(3)))
@@ -339,6 +353,8 @@ fn Model.amend(edit self, parent: Int, edit rng: random.Rng) {
 
   // A bracket that's quoted with only another mark can't show which way it leans.
   if target is ["(", "," | "." | ")"] { target.truncate(1) }
+
+  for edit token in target { token = retyped(token, edit rng) }
 
   kind = Kind.all[rng.below(Kind.all.size)]
   original = if kind == :strike { target } else { phrase(edit rng, 3) }
@@ -407,8 +423,9 @@ fn Model.come_or_go(edit self, edit rng: random.Rng) {
   for person in people { @is_present[person] = is_arrival }
 
   names =
-    people.map(person => if rng.below(3) == 0 { "MEMBER  {person}" } else { "Member {person}" })
-  _ = @write("{if is_arrival { "arrive" } else { "leave" }}: {names.join(", ")}", edit rng, ", ")
+    people.map(person => if rng.below(3) == 0 { "O'NEILL  {person}" } else { "O'Neill {person}" })
+  list = retyped(names.join(", "), edit rng)
+  _ = @write("{if is_arrival { "arrive" } else { "leave" }}: {list}", edit rng, ", ")
 }
 
 pub fn made_up_meeting(edit rng: random.Rng) -> Model {
@@ -419,7 +436,7 @@ pub fn made_up_meeting(edit rng: random.Rng) -> Model {
     is_present: List.filled(members, true),
   }
 
-  names = List.filled_by(members, person => "Member {person}")
+  names = List.filled_by(members, person => "O'Neill {person}")
   _ = model.write("arrive: {names.join(", ")}", edit rng, ", ")
 
   // The rules are usually at the top, but hold for the whole file wherever they are.

@@ -153,6 +153,16 @@ test "joiners that a script or an emoji needs are read, and a comment may hide a
     == [Entry { line: 2, statement: :motion("M", split(wording)) }]
 }
 
+test "no character is read differently beside one apostrophe than beside the other" {
+  for code in 0..0x10000 {
+    c = Char.of(u32(code)) else continue
+    if code > 0x400 and unicode.category(c) is :other_letter | :private_use { continue }
+
+    file = "motion M: {c}'{c} a'{c} {c}'a\narrive: O'{c}"
+    expect "{parse(file.replace("'", "’"))}".replace("’", "'") == "{parse(file)}".replace("’", "'")
+  }
+}
+
 fn labels_kept(file: [u8]) -> Int { parse(file).sum(entry => entry.statement.labels().size) }
 
 test "a long entry in the wrong encoding doesn't keep its words again for each bad line" {

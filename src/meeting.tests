@@ -69,6 +69,12 @@ test "an invisible character can't hide a word from an amendment, or make one me
   expect outcome.adopted().is_empty() and outcome.error_lines() == [5]
 }
 
+test "labels that differ in their apostrophe are different labels" {
+  outcome = held([carry_m, "motion N': Go.", "motion N’: Stay.", "vote N’: 2 for, 0 against"])
+  expect outcome.adopted() == ["Buy a shed.", "Stay."]
+  expect outcome.told() == ["6 warning: N' was never decided"]
+}
+
 test "a rejected vote can be taken again" {
   outcome = held([to_barn, "leave: Bo", carry_a, "arrive: Bo", carry_a, carry_m])
   expect outcome.adopted() == ["Buy a barn."]
