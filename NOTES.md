@@ -15,7 +15,7 @@
   members each, and so is one who arrives twice under two spellings. A roll would stop that, at the
   cost of a new entry in every file.
 - **Does a near match make a target ambiguous?** No. "shed" is changed without a warning beside
-  "Shed", "shed's", "shed-door" or "shed.Then", and so is "clerk's" beside "clerk’s".
+  "Shed", "shed's", "shed-door" or "shed.Then".
 - **Are a target's words judged when it's moved, too?** Only when it's decided. If it was ambiguous,
   and another amendment has since removed one place, it's applied to the other.
 - **Does an impossible arrival put earlier votes in doubt?** They stand, though one who arrives while
@@ -60,6 +60,6 @@
 - A control character other than a tab, or a mark that changes the direction of text, is an error,
   even in a comment. Its line counts as one that can't be recognized, whatever its keyword.
   Outside a comment, so is an invisible character such as a soft hyphen, unless it's a joiner or a
-  selector that follows a character outside ASCII.
+  selector that follows a character outside ASCII. Here too, `’` counts as `'`.
 - A motion whose own line is malformed has no trace, and isn't named in the list of those withheld.
   A label that's moved twice is named there twice.

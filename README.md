@@ -88,6 +88,9 @@ The `old` words have to appear exactly once in the parent, as it reads when the 
 They match whole words, in the same case, so `"500"` isn't in `$1,500`. If they're ambiguous, quote
 more: `replace "the shed" with "shed"`. Inside quotes, write `\"` for `"` and `\\` for `\`.
 
+`'` and `’` match each other in those words and in names, and each word is printed as it was typed.
+Labels are compared exactly.
+
 ## Errors
 
 Each error is reported with its line, and reading goes on. A motion that an error could have changed
@@ -151,7 +154,7 @@ heading, what the traces, the messages and the rest of that notice say, printing
 the other exit codes.
 - Made-up meetings are run through the command, and its traces, report, messages and exit code are
   compared with an independent model (src/made_up.tests). They vary the quorum and the majority, and
-  have abstentions, punctuation, comments and continued lines.
+  have abstentions, punctuation, both kinds of apostrophe, comments and continued lines.
 - With one entry garbled, such a meeting has to report that line, print no wrong resolution, and
   keep those that were adopted above it, unless the entry was a rule. Nor may it print a wrong one
   when two entries are run together, unless the second becomes part of a wording or a name. Each

@@ -1,5 +1,5 @@
 // Finds the words that an amendment names, and changes them.
-import ./words { Word }
+import ./words { Word, straighten }
 
 // What an amendment does with its wording. The wording is kept apart, since it's what an inner
 // amendment rewrites.
@@ -22,7 +22,7 @@ pub data Span { start: Size, end: Size } where start <= end
 // Spacing is ignored, since a phrase that's quoted alone can't show what it leaned on.
 pub spec fn occurs_at(text: [Word], phrase: [Word], at: Int) -> Bool {
   0 <= at <= text.size - phrase.size
-    and every i in 0..phrase.size { text[at + i].text == phrase[i].text }
+    and every i in 0..phrase.size { straighten(text[at + i].text) == straighten(phrase[i].text) }
 }
 
 pub spec fn occurs_only_at(text: [Word], phrase: [Word], at: Int) -> Bool {
@@ -39,7 +39,7 @@ fn matches_at(text: [Word], phrase: [Word], at: Size) -> Bool {
   claim result == occurs_at(text, phrase, at)
 
   for i, word in phrase {
-    if text[at + i].text != word.text { return false }
+    if text[at + i].key() != word.key() { return false }
   }
 
   true

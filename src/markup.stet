@@ -172,7 +172,7 @@ fn invisible_in(text: Str) -> Text? {
       }
     }
 
-    follows_ascii = Int(c) < 128
+    follows_ascii = Int(c) < 128 or c == '’'  // A curly apostrophe counts as a straight one.
   }
 
   none

@@ -153,13 +153,25 @@ test "joiners that a script or an emoji needs are read, and a comment may hide a
     == [Entry { line: 2, statement: :motion("M", split(wording)) }]
 }
 
+// What's read from a file of motions and arrivals, with its apostrophes made straight afterward.
+fn straight_reading(file: Str) -> List<Text> {
+  parts: List<Text> = parse(file).flat_map(entry => match entry.statement {
+    :motion(_, wording) => wording.map(word => "{word.text} {word.spacing}")
+    :arrive(names) => names
+    :malformed(malformed) => [malformed.message]
+    else => panic("the file has no other entries")
+  })
+
+  parts.map(part => part.replace("’", "'"))
+}
+
 test "no character is read differently beside one apostrophe than beside the other" {
   for code in 0..0x10000 {
     c = Char.of(u32(code)) else continue
     if code > 0x400 and unicode.category(c) is :other_letter | :private_use { continue }
 
     file = "motion M: {c}'{c} a'{c} {c}'a\narrive: O'{c}"
-    expect "{parse(file.replace("'", "’"))}".replace("’", "'") == "{parse(file)}".replace("’", "'")
+    expect straight_reading(file.replace("'", "’")) == straight_reading(file)
   }
 }
 

@@ -8,6 +8,7 @@ import ./motion { Amends, Motion, main_question }
 import ./problem { Problem }
 import ./stated_rules
 import ./voting { Rules, Tally, Vote }
+import ./words
 
 pub data Outcome { motions: List<Motion>, problems: List<Problem> }
 
@@ -194,28 +195,30 @@ fn Meeting.enter(edit self, entry: Entry) {
   }
 }
 
+fn member_key(name: Str) -> Text { unicode.name_key(words.straighten(name)) }
+
 fn Meeting.arrive(edit self, name: Str) {
-  spec key = unicode.name_key(name)
+  spec key = member_key(name)
   claim succeeds == (@room_error is none and not (old @room).has(key))
   claim if succeeds {
     @room.has(key) and @room.has_all(old @room) and @room.size == (old @room).size + 1
   }
 
   if @room_error is some(line) { fail Mistake.follows(line) }
-  if not @room.add(unicode.name_key(name)) {
+  if not @room.add(member_key(name)) {
     fail Mistake.new_error("{name} arrives, but is already in the room")
   }
 }
 
 fn Meeting.leave(edit self, name: Str) {
-  spec key = unicode.name_key(name)
+  spec key = member_key(name)
   claim succeeds == (@room_error is none and (old @room).has(key))
   claim if succeeds {
     not @room.has(key) and (old @room).has_all(@room) and @room.size == (old @room).size - 1
   }
 
   if @room_error is some(line) { fail Mistake.follows(line) }
-  if not @room.swap_remove(unicode.name_key(name)) {
+  if not @room.swap_remove(member_key(name)) {
     fail Mistake.new_error("{name} leaves, but isn't in the room")
   }
 }

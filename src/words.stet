@@ -4,7 +4,27 @@ import unicode
 // A mark of punctuation is a Word of its own, which leans on what it was typed against.
 pub type Spacing = apart | joins_next | joins_previous | joins_both
 
-pub data Word { text: Text, spacing: Spacing = :apart }
+// Pasted text has ’ where typed text has ', so words and names are compared in this form.
+pub fn straighten(text: Str) -> Text { text.replace("’", "'") }
+
+pub type Word {
+  pub readonly text: Text,
+  pub readonly spacing: Spacing,
+
+  // Each amendment compares every word, so this is worked out once. Few words need it.
+  straightened: Box<Text>?,
+}
+  claim @key() == straighten(@text)
+
+fn Word.new(text: Str, spacing: Spacing = :apart) -> Word {
+  straightened = if text.contains("’") { Box.of(straighten(text)) } else { none }
+  Word { text, spacing, straightened }
+}
+
+// Two words match if they have the same key.
+pub fn Word.key(self) -> Str {
+  if @straightened is some(text) { text } else { @text }
+}
 
 // Splits text into words and marks. A word that stayed stuck to a mark would be overlooked, and an
 // amendment would take some other use of it for the only one.
@@ -16,7 +36,7 @@ pub fn split(text: Str) -> List<Word> {
     runs = runs_in(piece)
     for i, run in runs {
       if run.is_word {
-        words.push(Word { text: run.text })
+        words.push(Word(run.text))
         continue
       }
 
@@ -39,7 +59,7 @@ pub fn split(text: Str) -> List<Word> {
           else => if place < center { :joins_next } else { :joins_previous }
         }
 
-        words.push(Word { text: "{mark}", spacing })
+        words.push(Word("{mark}", spacing))
       }
     }
   }
