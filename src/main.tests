@@ -158,6 +158,44 @@ test "a name that's typed with each apostrophe is one member" with scenarios {
   expect_run("in", "arrive: Pat O'Neill\nmotion M: Go.\nvote M: 2 for, 0 against", expected, top)
 }
 
+test "an amendment can't cut a possessive in two, or overlook one" with scenarios {
+  business = """
+    motion M1: Raise the members' dues.
+    amend A1 to M1: replace "members" with "committee"
+    vote A1: 3 for, 0 against
+    vote M1: 3 for, 0 against
+    motion M2: Tell members of the members’ dues.
+    amend A2 to M2: replace "members" with "tenants"
+    vote A2: 3 for, 0 against
+    vote M2: 3 for, 0 against
+    """
+  expect_run("in", business, CommandResult {
+    exit_code: 1,
+    stdout: "INCOMPLETE: the minutes have 2 errors. Withheld: M1, M2.\n",
+    stderr: "in:5: error: A1 was carried at line 6, but can't be applied: "
+      + "\"members\" has an apostrophe after it in M1, so quote the apostrophe too\n"
+      + "in:9: error: A2 was carried at line 10, but can't be applied: "
+      + "\"members\" is in M2 more than once\n",
+  })
+}
+
+test "a whole possessive can be amended, and so can a word in single quotes" with scenarios {
+  business = """
+    motion M: Name the members’ hut 'The Barn' today.
+    amend A1 to M: replace "members'" with "committee's"
+    vote A1: 3 for, 0 against
+    amend A2 to M: replace "Barn" with "Den"
+    vote A2: 3 for, 0 against
+    vote M: 3 for, 0 against
+    """
+  stdout = """
+    Resolution M (line 9: 3 for, 0 against; 3 present)
+      Name the committee's hut 'The Den' today.
+
+    """
+  expect_run("in", business, CommandResult { stdout })
+}
+
 test "the trace comes before the resolutions" with scenarios {
   stdout = """
     Trace of M (adopted)
