@@ -89,6 +89,53 @@ test "no run of marks hides the word that it touches" (before: List<Mark>, after
   expect_found("the—{left}", "{right}—door")
 }
 
+// Every kind of change that names these words, each with its wording.
+fn changes_naming(named: Str) -> List<(Action, Text)> {
+  [
+    (:strike, named),
+    (:replace(split(named)), "x"),
+    (:insert_before(split(named)), "x"),
+    (:insert_after(split(named)), "x"),
+  ]
+}
+
+test "a possessive is only amended with its apostrophe" (before: List<Mark>, after: List<Mark>) {
+  left = before.map(mark => mark.text).join("")
+  right = after.map(mark => mark.text).join("")
+  owners = each("members", "MEMBERS", "the non-members", "the 1990s")
+  text = "Raise {left}{owners}{each("'", "’")}{right}"
+  for (action, wording) in changes_naming(owners) {
+    for rest in ["", " dues", "—dues"] { expect amended(text + rest, action, wording) fails _ }
+
+    expect amended("{text} for {owners}", action, wording) fails :ambiguous(_)
+    expect amended("{text} {text}", action, wording) fails :ambiguous(_)
+  }
+
+  for (action, wording) in changes_naming("{owners}'") {
+    expect amended(text, action, wording) != text
+  }
+}
+
+test "an apostrophe that isn't joined to a final s stops no amendment" {
+  (text, named) = each(
+    ("Tell members 'no' now", "members"),
+    ("Tell members ' no", "members"),
+    ("Say 'the members,' now", "members"),
+    ("Say 'members only' now", "members"),
+    (`Say "members" now`, "members"),
+    ("Say ‘the Barn’ now", "Barn"),
+    ("Raise all members' dues", "all"),
+    ("Raise all members' dues", "dues"),
+  )
+  expect amended(text, :replace(split(named)), "x") == text.replace(named, "x")
+}
+
+test "a possessive that an earlier amendment made isn't cut either" {
+  var text = split("Name it 'The Barn'")
+  _ = Change { action: :replace(split("Barn")), wording: split("Barns") }.apply(edit text)
+  expect Change { action: :strike, wording: split("Barns") }.locate(text) fails _
+}
+
 test "part of a number or of a compound word is never changed" {
   (text, part) = each(
     ("1,500", "500"),

@@ -58,7 +58,7 @@ pub data Model {
 
 // Wording is a list of tokens, each of which is a word or a mark.
 fn gap(left: Str, right: Str) -> Str {
-  if left == "(" or right is "," | "." | ")" { "" } else { " " }
+  if left == "(" or right is "," | "." | ")" | "'" | "’" { "" } else { " " }
 }
 
 fn spell(tokens: [Text]) -> Text {
@@ -109,9 +109,14 @@ fn Model.added(self, id: Int) -> List<Text> {
 // Says why an amendment couldn't be applied to its parent as they both stand.
 fn Model.misfit(self, id: Int) -> Text? {
   up = try @items[id].parent
-  sought = spell(@items[id].sought(@wording(id)))
+  tokens = @items[id].sought(@wording(id))
+  sought = spell(tokens)
+  is_possessive = sought.lower_ascii().ends_with("s")
+    and " {curled(@wording(up)).join(" ")}".contains(" {curled(tokens).join(" ")} ’")
   match cuts(@wording(up), @items[id], @wording(id)) {
     [] => "\"{sought}\" isn't in Q{up}"
+    [_] if is_possessive =>
+      "\"{sought}\" has an apostrophe after it in Q{up}, so quote the apostrophe too"
     [cut] if (cut.before + @added(id) + cut.after).is_empty() =>
       "it would strike every word of Q{up}"
     [_] => none
@@ -282,6 +287,7 @@ fn Model.adjourn(edit self, line: Int) {
 const odd_words: List<Text> = [
   "W1",
   "w1's",
+  "ws",
   "$1,500.50",
   "500",
   "café",
@@ -312,6 +318,7 @@ fn phrase(edit rng: random.Rng, most: Int) -> List<Text> {
       1 => tokens.append([word, ","])
       2 => tokens.append([word, "."])
       3 => tokens.push(retyped("o'w{rng.below(2)}'s", edit rng))
+      4 => tokens.append([["ws", "WS"][rng.below(2)], retyped("'", edit rng)])
       else => tokens.push(word)
     }
   }
@@ -348,7 +355,10 @@ fn Model.amend(edit self, parent: Int, edit rng: random.Rng) {
   var target = if rng.below(12) == 0 {
     phrase(edit rng, 2)
   } else {
-    copy text[rng.below(text.size)..].first_items(1 + rng.below(2))
+    // An apostrophe that's quoted without its word can't show which way it leans.
+    var start = rng.below(text.size)
+    if text[start] is "'" | "’" { start -= 1 }
+    copy text[start..].first_items(1 + rng.below(2))
   }
 
   // A bracket that's quoted with only another mark can't show which way it leans.

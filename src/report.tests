@@ -144,6 +144,7 @@ test "the made-up meetings reach every kind of warning and step" {
     "isn't in",
     "more than once",
     "every word",
+    "quote the apostrophe",
     "may follow",
     "never decided",
     "adopted without it",
