@@ -91,6 +91,11 @@ more: `replace "the shed" with "shed"`. Inside quotes, write `\"` for `"` and `\
 `'` and `’` match each other in those words and in names, and each word is printed as it was typed.
 Labels are compared exactly.
 
+A possessive can't be cut in two. If the `old` words end in `s` or `S`, and an apostrophe is joined
+to their end, the amendment doesn't fit, whatever its kind. Quote the apostrophe too:
+`replace "members'" with "committee's"`. That goes for a closing single quote as well, as in
+`'The Barns'`. Such a place still counts toward making the words ambiguous.
+
 ## Errors
 
 Each error is reported with its line, and reading goes on. A motion that an error could have changed
@@ -98,7 +103,7 @@ is *withheld*: it isn't printed, and the output ends with a line that begins `IN
 
 | Error | What's withheld |
 |-|-|
-| A carried amendment's words are missing or ambiguous, or a count is more than those present | That motion |
+| A carried amendment's words are missing or ambiguous or would cut a possessive, or a count is more than those present | That motion |
 | A motion, amendment, vote or withdrawal is malformed, or its label is unknown, reused or closed | The motions that it names, and all that are open at that line |
 | An arrival or departure is malformed, impossible or run into another malformed entry, or a line can't be recognized | The same, and all that are voted on later |
 | The quorum or the majority is missing, malformed or stated twice | Everything |
@@ -126,8 +131,9 @@ trust that each name is one member, and that the text was split into the words t
 **Amendments.** Proved:
 - An amendment is recorded with the parent, the action and the words that its entry gives, under a
   label that hasn't been used. Moving it changes no wording and adopts nothing.
-- A change is made exactly when the words that it names appear once (unless it would strike every
-  word), and it leaves all other words as they were.
+- A change is made exactly when the words that it names appear once, with either kind of apostrophe
+  (unless they end inside a possessive, or it would strike every word), and it leaves all other
+  words as they were. Which places are inside a possessive is only tested.
 - A carried amendment rewrites its parent as it stands at that vote, and no other wording. If it
   doesn't fit, no wording changes, the motion is withheld, and there's an error for its line.
 
@@ -154,7 +160,7 @@ heading, what the traces, the messages and the rest of that notice say, printing
 the other exit codes.
 - Made-up meetings are run through the command, and its traces, report, messages and exit code are
   compared with an independent model (src/made_up.tests). They vary the quorum and the majority, and
-  have abstentions, punctuation, both kinds of apostrophe, comments and continued lines.
+  have abstentions, punctuation, both kinds of apostrophe, possessives, comments and continued lines.
 - With one entry garbled, such a meeting has to report that line, print no wrong resolution, and
   keep those that were adopted above it, unless the entry was a rule. Nor may it print a wrong one
   when two entries are run together, unless the second becomes part of a wording or a name. Each

@@ -14,7 +14,11 @@ pub type Action =
 pub data Change { action: Action, wording: List<Word> }
 
 // Why a change can't be made to a text.
-pub type Misfit = missing(List<Word>) | ambiguous(List<Word>) | leaves_nothing
+pub type Misfit =
+  | missing(List<Word>)
+  | ambiguous(List<Word>)
+  | cuts_possessive(List<Word>)
+  | leaves_nothing
 
 // The words from start up to end. An insertion's span is empty.
 pub data Span { start: Size, end: Size } where start <= end
@@ -30,8 +34,10 @@ pub spec fn occurs_only_at(text: [Word], phrase: [Word], at: Int) -> Bool {
     and every other in 0..=text.size { other == at or not occurs_at(text, phrase, other) }
 }
 
-pub spec fn occurs_once(text: [Word], phrase: [Word]) -> Bool {
-  any at in 0..=text.size { occurs_only_at(text, phrase, at) }
+pub spec fn can_be_named(text: [Word], phrase: [Word]) -> Bool {
+  any at in 0..=text.size {
+    occurs_only_at(text, phrase, at) and not words.is_inside_possessive(text, at + phrase.size)
+  }
 }
 
 fn matches_at(text: [Word], phrase: [Word], at: Size) -> Bool {
@@ -51,9 +57,7 @@ fn find_only(text: [Word], phrase: [Word]) -> Span {
     occurs_only_at(text, phrase, result.start) and result.end == result.start + phrase.size
   }
 
-  claim if fails {
-    every at in 0..=text.size { not occurs_only_at(text, phrase, at) }
-  }
+  claim succeeds == can_be_named(text, phrase)
 
   var found: Size? = none
   for at in 0..text.size - phrase.size + 1 {
@@ -66,7 +70,9 @@ fn find_only(text: [Word], phrase: [Word]) -> Span {
   }
 
   start = found else fail Misfit.missing(phrase)
-  Span { start, end: start + phrase.size }
+  end = start + phrase.size
+  if words.is_inside_possessive(text, end) { fail Misfit.cuts_possessive(phrase) }
+  Span { start, end }
 }
 
 // Whether `start..end` is the one part of the text that the change names.
@@ -81,12 +87,13 @@ pub spec fn Change.names(self, text: [Word], start: Int, end: Int) -> Bool {
   }
 }
 
-// A change fits if the words that it names appear exactly once, and it doesn't strike them all.
+// A change fits if the words that it names appear exactly once and don't end inside a possessive,
+// and it doesn't strike them all.
 pub spec fn Change.fits(self, text: [Word]) -> Bool {
   match @action {
     :insert_at_start | :insert_at_end => true
-    :insert_before(named) | :insert_after(named) | :replace(named) => occurs_once(text, named)
-    :strike => occurs_once(text, @wording) and @wording.size < text.size
+    :insert_before(named) | :insert_after(named) | :replace(named) => can_be_named(text, named)
+    :strike => can_be_named(text, @wording) and @wording.size < text.size
   }
 }
 

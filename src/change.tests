@@ -105,7 +105,9 @@ test "a possessive is only amended with its apostrophe" (before: List<Mark>, aft
   owners = each("members", "MEMBERS", "the non-members", "the 1990s")
   text = "Raise {left}{owners}{each("'", "’")}{right}"
   for (action, wording) in changes_naming(owners) {
-    for rest in ["", " dues", "—dues"] { expect amended(text + rest, action, wording) fails _ }
+    for rest in ["", " dues", "—dues"] {
+      expect amended(text + rest, action, wording) fails :cuts_possessive(_)
+    }
 
     expect amended("{text} for {owners}", action, wording) fails :ambiguous(_)
     expect amended("{text} {text}", action, wording) fails :ambiguous(_)
@@ -133,7 +135,7 @@ test "an apostrophe that isn't joined to a final s stops no amendment" {
 test "a possessive that an earlier amendment made isn't cut either" {
   var text = split("Name it 'The Barn'")
   _ = Change { action: :replace(split("Barn")), wording: split("Barns") }.apply(edit text)
-  expect Change { action: :strike, wording: split("Barns") }.locate(text) fails _
+  expect Change { action: :strike, wording: split("Barns") }.locate(text) fails :cuts_possessive(_)
 }
 
 test "part of a number or of a compound word is never changed" {

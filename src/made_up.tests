@@ -111,7 +111,8 @@ fn Model.misfit(self, id: Int) -> Text? {
   up = try @items[id].parent
   tokens = @items[id].sought(@wording(id))
   sought = spell(tokens)
-  is_possessive = sought.lower_ascii().ends_with("s")
+  is_possessive = @items[id].kind is not :start | :end
+    and sought.lower_ascii().ends_with("s")
     and " {curled(@wording(up)).join(" ")}".contains(" {curled(tokens).join(" ")} ’")
   match cuts(@wording(up), @items[id], @wording(id)) {
     [] => "\"{sought}\" isn't in Q{up}"

@@ -74,6 +74,8 @@ pub fn describe_misfit(why: Misfit, parent: Str) -> Text {
   match why {
     :missing(phrase) => "\"{words.join(phrase)}\" isn't in {parent}"
     :ambiguous(phrase) => "\"{words.join(phrase)}\" is in {parent} more than once"
+    :cuts_possessive(phrase) =>
+      "\"{words.join(phrase)}\" has an apostrophe after it in {parent}, so quote the apostrophe too"
     :leaves_nothing => "it would strike every word of {parent}"
   }
 }

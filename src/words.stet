@@ -136,6 +136,15 @@ pub fn gap(left: [Word], right: [Word]) -> Str {
   if is_joined { "" } else { " " }
 }
 
+// Whether the place before `words[at]` is between an s and an apostrophe that's joined to it, as in
+// "members'". A closing single quote can't be told from such an apostrophe.
+pub fn is_inside_possessive(words: [Word], at: Int) -> Bool {
+  0 < at < words.size
+    and words[at - 1].text.bytes.last() is some('s' | 'S')
+    and words[at].key() == "'"
+    and gap(words[..at], words[at..]).is_empty()
+}
+
 // Every word in order, with one space between two unless either leans on the other.
 pub spec fn spelled(words: [Word]) -> [u8] {
   last = words.last() else return []
