@@ -134,6 +134,8 @@ trust that each name is one member, and that the text was split into the words t
 - A change is made exactly when the words that it names appear once, with either kind of apostrophe
   (unless they end inside a possessive, or it would strike every word), and it leaves all other
   words as they were. Which places are inside a possessive is only tested.
+- Swapping `'` and `’` in the words that were read never changes where an amendment's words are
+  found, or whether they cut a possessive.
 - A carried amendment rewrites its parent as it stands at that vote, and no other wording. If it
   doesn't fit, no wording changes, the motion is withheld, and there's an error for its line.
 

@@ -97,6 +97,23 @@ pub spec fn Change.fits(self, text: [Word]) -> Bool {
   }
 }
 
+// Whether two wordings differ at most in their kinds of apostrophe.
+pub spec fn read_alike(a: [Word], b: [Word]) -> Bool {
+  a.size == b.size and every i in 0..a.size {
+    straighten(a[i].text) == straighten(b[i].text) and a[i].spacing == b[i].spacing
+  }
+}
+
+// Swapping apostrophes never changes whether an amendment can name some words, or where they are.
+pub proof fn apostrophes_are_alike(text: [Word], named: [Word], retyped: [Word], renamed: [Word]) {
+  require read_alike(text, retyped) and read_alike(named, renamed)
+  claim every at in 0..=text.size {
+    occurs_at(text, named, at) == occurs_at(retyped, renamed, at)
+  }
+
+  claim can_be_named(text, named) == can_be_named(retyped, renamed)
+}
+
 // Returns the part of the text that the change would take out, or the place where it would insert.
 pub fn Change.locate(self, text: [Word]) -> Span {
   claim if succeeds {

@@ -140,7 +140,7 @@ pub fn gap(left: [Word], right: [Word]) -> Str {
 // "members'". A closing single quote can't be told from such an apostrophe.
 pub fn is_inside_possessive(words: [Word], at: Int) -> Bool {
   0 < at < words.size
-    and words[at - 1].text.bytes.last() is some('s' | 'S')
+    and words[at - 1].key().bytes.last() is some('s' | 'S')
     and words[at].key() == "'"
     and gap(words[..at], words[at..]).is_empty()
 }
