@@ -1,27 +1,7 @@
 # Notes
 
 ## Open questions about the spec
-- **Does a vote without a quorum end the matter?** We take "rejected" to mean the vote and not the
-  motion. The question stays open, and can be put again when enough members are in the room.
-- **Which of an amendment's words does an inner amendment rewrite?** Those that it proposes: the
-  words to insert, the words to strike, or the new words of a replacement. It can't move the place
-  of an insertion, or change which words are replaced.
-- **What if a question is decided while an amendment to it is still open?** The amendment lapses and
-  changes nothing. If the question was adopted, there's a warning.
-- **Is a bad target an error if the amendment wasn't adopted?** It's reported as a warning, since no
-  wording depends on it. That's normal for the loser of two rival amendments to the same words.
-- **Should the file list its members?** It doesn't, so whatever looks like a name is counted, and a
-  quorum can be met wrongly with no warning. `arrive: Ann Lee, Chair` and `arrive: Lee, Ann` are two
-  members each, and so is one who arrives twice under two spellings. A roll would stop that, at the
-  cost of a new entry in every file.
-- **Does a near match make a target ambiguous?** No. "shed" is changed without a warning beside
-  "Shed", "shed's", "shed-door" or "shed.Then".
-- **Are a target's words judged when it's moved, too?** Only when it's decided. If it was ambiguous,
-  and another amendment has since removed one place, it's applied to the other.
-- **Does an impossible arrival put earlier votes in doubt?** They stand, though one who arrives while
-  "in the room" may have left before them. Only later votes are withheld.
-- **Does a carried inner amendment that doesn't fit matter, if its parent then fails?** It's still
-  an error and withholds the motion, though no wording depends on it.
+None.
 
 ## Rules that must always hold
 1. A vote taken without a quorum in the room adopts nothing, defeats nothing and changes no text.
@@ -33,8 +13,13 @@
    amendments to it.
 6. A malformed line is reported by its number, and no resolution that it could have changed is
    printed.
+7. A line that begins with an entry's head and colon is never swallowed by the entry above it.
+8. Swapping `'` for `’` in wording or in a name never changes what's adopted, where an amendment
+   lands, or how many are present.
+9. An amendment that names "members" never changes "members'".
 
 ## Other rules
+- A vote without a quorum leaves its question open, to be put again when enough are in the room.
 - Members who are present but don't vote count toward the quorum. A count may add up to fewer than
   are present. One that adds up to more is an error, even if there's no quorum.
 - A vote with nobody in favor is lost, whatever the majority. There's no casting vote.
@@ -42,18 +27,37 @@
 - A question that has been decided or withdrawn can't be reopened. Move it again under a new label.
 - A motion that's still open when the minutes end gets a warning, and isn't adopted.
 - An amendment that would strike every word of its parent is reported like one whose words are missing.
+- An inner amendment rewrites only the words that its parent proposes. It can't move the place of an
+  insertion, or change which words are replaced.
+- An amendment that's still open when its parent is decided lapses, and changes nothing. If the
+  parent was adopted, there's a warning.
+- An amendment's words are judged only when it's decided. If they were ambiguous when it was moved,
+  and another amendment has since removed one place, it's applied to the other.
+- An amendment that doesn't fit only gets a warning if it wasn't carried. A carried inner one is an
+  error and withholds the motion even if its parent then fails, since the parent's label may be the
+  slip.
+- "Shed", "shed's", "shed-door" and "shed.Then" are different words from "shed", and don't make it
+  ambiguous.
 - The quorum and the majority hold for the whole file, wherever they're stated. A missing one is
-  reported at line 1.
+  reported at line 1. One after a stray `|` isn't stated at all, so it isn't stated twice.
+- There's no roll of members (one is wanted), so whatever looks like a name is counted.
+  `arrive: Ann Lee, Chair` and `arrive: Lee, Ann` are two members each, and so is one who arrives
+  twice under two spellings.
+- An impossible arrival or departure doesn't put earlier votes in doubt.
 - Names are compared without regard to case or spacing, so two members with one name need telling
   apart.
 - A list of names is an error if it could be miscounted: if a name runs over a line break, has
   "and", "&" or ";" in it, leaves a bracket or a double quote open, has no letter or digit outside
   its brackets, or is just "Jr." or "Sr.". So is a ":" or a "#" that isn't followed by a digit, since
   an entry or a comment may have strayed into the list.
-- Keywords are in lower case, and labels are compared exactly.
+- Keywords are in lower case.
+- The `|` lines directly below a stray one go with it, and not with the entry above.
+- A comment in a motion is reported at the motion's first line. A digit of any script keeps the `#`
+  before it as wording.
 - Spaces and marks separate words, and each mark can be amended apart from its word. That includes
-  an apostrophe at a word's edge, which can't be told from a single quote. But these are one word
-  each: "don't", "non-member", "a.m.", "Q&A", "1,500", "9:30", "1/2", "£5", "5%", "-5" and "#4".
+  an apostrophe at a word's edge, which can't be told from a single quote, though a word that ends
+  in "s" can't be named without the one after it. But these are one word each: "don't",
+  "non-member", "a.m.", "Q&A", "1,500", "9:30", "1/2", "£5", "5%", "-5" and "#4".
 - A straight quote, a dash, a slash or the like at the edge of an amendment's words is printed with a
   space between it and the text that it joins. To avoid that, replace the word beside it too.
 - A resolution is printed as one paragraph, with single spaces and composed accents (NFC).
