@@ -61,6 +61,7 @@ fn find_only(text: [Word], phrase: [Word]) -> Span {
 
   var found: Size? = none
   for at in 0..text.size - phrase.size + 1 {
+    // `found` is the one place so far, if there has been any.
     invariant if found is some(first) { first < at and occurs_at(text, phrase, first) }
     invariant every earlier in 0..at { found == earlier or not occurs_at(text, phrase, earlier) }
 

@@ -273,6 +273,8 @@ fn Motion.close(edit self, question: Size, line: Int, status: Status) {
       invariant is_tree(@questions) and lapses_are_due(@questions)
       invariant closes_one(old @questions, @questions, question, status)
       invariant lapses_left(@questions, closed + [parent])
+
+      // The misfit was recorded above, so no carried amendment is left without its report.
       invariant every i, each in @questions {
         if each.status == :unapplied { has_misfit(@history, i) }
       }
