@@ -53,13 +53,15 @@ None.
 - Keywords are in lower case.
 - The `|` lines directly below a stray one go with it, and not with the entry above.
 - A comment in a motion is reported at the motion's first line. A digit of any script keeps the `#`
-  before it as wording.
+  before it as wording. If that motion also has "arrive:" or "leave:" in it, later votes are in
+  doubt, as they are after any malformed entry that does.
 - Spaces and marks separate words, and each mark can be amended apart from its word. That includes
   an apostrophe at a word's edge, which can't be told from a single quote, though a word that ends
   in "s" can't be named without the one after it. But these are one word each: "don't",
   "non-member", "a.m.", "Q&A", "1,500", "9:30", "1/2", "£5", "5%", "-5" and "#4".
 - A straight quote, a dash, a slash or the like at the edge of an amendment's words is printed with a
   space between it and the text that it joins. To avoid that, replace the word beside it too.
+  Replacing "members'" in "members'/tenants'" leaves a space before the slash in the same way.
 - A resolution is printed as one paragraph, with single spaces and composed accents (NFC).
 - A control character other than a tab, or a mark that changes the direction of text, is an error,
   even in a comment. Its line counts as one that can't be recognized, whatever its keyword.

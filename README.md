@@ -55,7 +55,7 @@ continues the line directly above it.
 A comment needs a line of its own. So a motion is malformed if it has a `#` that isn't followed by a
 digit, and that follows a space or begins the wording or a continued line. That refuses
 `the # of plots` too. `#4`, `C#` and `"#SaveOurShed"` are wording, and so is any `#` inside an
-amendment's quotes.
+amendment's quotes. A note with no space before it, as in `Go.# note`, is printed as wording.
 
 A `|` line is an error if it begins with the whole head of an entry, colon included, as `| leave: Bo`
 and `| vote M1: ...` do, even inside an amendment's quotes. It counts as a line that can't be
@@ -135,7 +135,7 @@ trust that each name is one member, and that the text was split into the words t
   (unless they end inside a possessive, or it would strike every word), and it leaves all other
   words as they were. Which places are inside a possessive is only tested.
 - Swapping `'` and `’` in the words that were read never changes where an amendment's words are
-  found, or whether they cut a possessive.
+  found, or whether they can be amended there.
 - A carried amendment rewrites its parent as it stands at that vote, and no other wording. If it
   doesn't fit, no wording changes, the motion is withheld, and there's an error for its line.
 
