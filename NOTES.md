@@ -5,7 +5,8 @@ None.
 
 ## Rules that must always hold
 1. A vote taken without a quorum in the room adopts nothing, defeats nothing and changes no text.
-2. Nothing is adopted without the majority that the file states, and whatever has it is adopted.
+2. Nothing is adopted without the majority that the file states for it, and whatever has it is
+   adopted.
 3. An amendment changes only the words that it names. If they're missing, or appear more than once,
    its line is reported and no place is guessed.
 4. Amendments take effect in the order they were decided, and each rewrites only its parent.
@@ -17,6 +18,10 @@ None.
 8. Swapping `'` for `’` in wording or in a name never changes what's adopted, where an amendment
    lands, or how many are present.
 9. An amendment that names "members" never changes "members'".
+10. With a roll, those counted as present at a vote are exactly the members who are on it, in the
+    room and not recused from that motion, each once.
+11. A motion with a threshold is adopted only by a vote that meets it and has a quorum.
+12. A valid recusal or threshold never changes an earlier vote, or a vote on another motion.
 
 ## Other rules
 - A vote without a quorum leaves its question open, to be put again when enough are in the room.
@@ -40,12 +45,21 @@ None.
   ambiguous.
 - The quorum and the majority hold for the whole file, wherever they're stated. A missing one is
   reported at line 1. One after a stray `|` isn't stated at all, so it isn't stated twice.
-- There's no roll of members (one is wanted), so whatever looks like a name is counted.
-  `arrive: Ann Lee, Chair` and `arrive: Lee, Ann` are two members each, and so is one who arrives
-  twice under two spellings.
-- An impossible arrival or departure doesn't put earlier votes in doubt.
+- Without a roll, whatever looks like a name is counted. `arrive: Ann Lee, Chair` and
+  `arrive: Lee, Ann` are two members each, and so is one who arrives twice under two spellings.
+- A roll is late below any arrival, even a malformed one. One that counts as a line that can't be
+  recognized, as after a stray `|`, isn't stated at all.
+- A share of all members isn't a second error if the roll is there, but is at fault.
+- An impossible arrival or departure doesn't put earlier votes in doubt. Only the first is reported,
+  by the first name at fault, and that goes for names that aren't on the roll too.
 - Names are compared without regard to case or spacing, so two members with one name need telling
-  apart.
+  apart. With a roll, round brackets can't do that, but square ones can.
+- The round brackets that a roll ignores are `( )` and the wide `（ ）`, at any depth. One that has no
+  partner is part of the name. What's inside them still has to follow the rule for lists, so
+  `Ann (chair, treasurer)` is an error.
+- A recusal that names a member twice is an error, since the second time they're already recused.
+- A recusal or a threshold that's in error has no effect at all, so a later one doesn't repeat it.
+  Like a vote, one isn't judged if an earlier error has put its label in doubt.
 - A list of names is an error if it could be miscounted: if a name runs over a line break, has
   "and", "&" or ";" in it, leaves a bracket or a double quote open, has no letter or digit outside
   its brackets, or is just "Jr." or "Sr.". So is a ":" or a "#" that isn't followed by a digit, since
