@@ -196,6 +196,45 @@ test "a whole possessive can be amended, and so can a word in single quotes" wit
   expect_run("in", business, CommandResult { stdout })
 }
 
+test "a name that isn't on the roll can't make up a quorum" with scenarios {
+  minutes = """
+    quorum: 3
+    majority: simple
+    members: Ann Lee (chair), Bo Okafor,
+      | Cy Marsh, Pat O’Neill
+    arrive: Ann Lee, bo okafor (treasurer), Pat O'Neill (7:45)
+    motion M1: Buy a mower.
+    vote M1: 2 for, 1 against
+    leave: Bo Okafor (8:10), Pat O'Neill
+    arrive: Cy Marsh, Secretary
+    motion M2: Sell the shed.
+    vote M2: 2 for, 0 against
+    """
+  stdout = """
+    Resolution M1 (line 7: 2 for, 1 against; 3 present)
+      Buy a mower.
+
+    INCOMPLETE: the minutes have 1 error. Withheld: M2.
+
+    """
+  stderr = "in:9: error: Secretary isn't on the roll\n"
+  expect_run("in", minutes, CommandResult { exit_code: 1, stdout, stderr }, top: "")
+}
+
+test "a roll that lists a member twice withholds everything" with scenarios {
+  minutes = """
+    quorum: 2
+    majority: simple
+    members: Ann Lee (chair), Bo, Cy, ann lee
+    arrive: Bo, Cy
+    motion M1: Buy a mower.
+    vote M1: 2 for, 0 against
+    """
+  stdout = "INCOMPLETE: the minutes have 1 error.\n"
+  stderr = "in:3: error: ann lee is on the roll twice\n"
+  expect_run("in", minutes, CommandResult { exit_code: 1, stdout, stderr }, top: "")
+}
+
 test "the trace comes before the resolutions" with scenarios {
   stdout = """
     Trace of M (adopted)

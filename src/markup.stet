@@ -8,6 +8,7 @@ import ./words { Word }
 pub table Keyword | form: Str {
   quorum          | "quorum: NUMBER"
   majority        | "majority: SHARE"
+  members         | "members: NAME, NAME"
   arrive          | "arrive: NAME, NAME"
   leave           | "leave: NAME, NAME"
   motion          | "motion LABEL: WORDING"
@@ -21,6 +22,7 @@ pub data Entry { line: Int, statement: Statement }
 pub type Statement =
   | quorum(Quorum)
   | majority(Majority)
+  | members(names: List<Text>)
   | arrive(names: List<Text>)
   | leave(names: List<Text>)
   | motion(label: Text, wording: List<Word>)
@@ -38,9 +40,24 @@ pub data Malformed {
   mentions_attendance: Bool = false,
 }
 
+pub fn Statement.keyword(self) -> Keyword? {
+  match self {
+    :quorum(_) => :quorum
+    :majority(_) => :majority
+    :members(_) => :members
+    :arrive(_) => :arrive
+    :leave(_) => :leave
+    :motion(_, _) => :motion
+    :amend(_, _, _) => :amend
+    :vote(_, _) => :vote
+    :withdraw(_) => :withdraw
+    :malformed(malformed) => malformed.keyword
+  }
+}
+
 pub fn Statement.labels(self) -> List<Text> {
   match self {
-    :quorum(_) | :majority(_) | :arrive(_) | :leave(_) => []
+    :quorum(_) | :majority(_) | :members(_) | :arrive(_) | :leave(_) => []
     :motion(label, _) | :vote(label, _) | :withdraw(label) => [label]
     :amend(label, parent, _) => [label, parent]
     :malformed(malformed) => malformed.labels
@@ -61,8 +78,8 @@ pub fn Statement.may_change_attendance(self) -> Bool {
     :arrive(_) | :leave(_) => true
     :malformed(malformed) =>
       malformed.keyword is none | some(:arrive | :leave) or malformed.mentions_attendance
-    :quorum(_) | :majority(_) | :motion(_, _) | :amend(_, _, _) | :vote(_, _) | :withdraw(_) =>
-      false
+    :quorum(_) | :majority(_) | :members(_) => false
+    :motion(_, _) | :amend(_, _, _) | :vote(_, _) | :withdraw(_) => false
   }
 }
 
@@ -142,7 +159,7 @@ fn paragraphs(file: [u8]) -> List<Paragraph> {
 fn begins_with_head(text: Str) -> Bool {
   (head, some(_)) = text.cut(':') else return false
   match unicode.words(head) {
-    ["quorum" | "majority" | "arrive" | "leave"] => true
+    ["quorum" | "majority" | "members" | "arrive" | "leave"] => true
     ["motion" | "vote", _] | ["amend", _, "to", _] => true
     else => false
   }
@@ -185,6 +202,7 @@ fn parse_statement(keyword: Keyword?, head: [Str], body: Str?) -> Statement {
   match (known, head, body) {
     (:quorum, [_], some(text)) => :quorum(fields.quorum(text))
     (:majority, [_], some(text)) => :majority(fields.majority(text))
+    (:members, [_], some(text)) => :members(fields.names(text))
     (:arrive, [_], some(text)) => :arrive(fields.names(text))
     (:leave, [_], some(text)) => :leave(fields.names(text))
     (:motion, [_, label], some(text)) => :motion(label, fields.motion(text))

@@ -40,6 +40,8 @@ test "a malformed line is reported, and the next is still read" {
     "leave later: Bo",
     "quorum not: 3",
     "majority not: simple",
+    "members present: Ann",
+    "members:",
   )
   file = "\n{line}\nquorum: 3"
   expect malformed_lines(file) == [2]
@@ -53,6 +55,7 @@ test "a continuation can't reach across a comment or a blank line" {
 table sample(keyword: Keyword) -> Str {
   :quorum   => "quorum: 3"
   :majority => "majority: simple"
+  :members  => "members: Ann, Bo"
   :arrive   => "arrive: Ann,"
   :leave    => "leave: Bo"
   :motion   => "motion M: Go."
@@ -94,6 +97,7 @@ test "a continued line that doesn't begin with a whole head is wording" {
     "leave early: no",
     "Leave: 20 days",
     "leaves: raked",
+    "members present: all",
     "vote: yes",
     "vote at 9:30",
     "motion: carried",

@@ -1,14 +1,13 @@
 // Plays the entries in order: who is in the room, and what is moved and decided.
 part meeting_terms
 
-import unicode
 import ./change { Change }
 import ./markup { Entry, Statement }
 import ./motion { Amends, Motion, main_question }
 import ./problem { Problem }
+import ./roll
 import ./stated_rules
 import ./voting { Rules, Tally, Vote }
-import ./words
 
 pub data Outcome { motions: List<Motion>, problems: List<Problem> }
 
@@ -42,6 +41,9 @@ type Meeting {
       and place.question < @motions[place.motion].questions.size
       and @motions[place.motion].questions[place.question].label == label
   }
+
+  // With a roll, nobody else is ever in the room.
+  claim every key in @room { is_member(@rules, key) }
 
   // Whatever is held back goes back to an error.
   claim has_error(@problems) or (@room_error is none and @spoiled_labels.is_empty())
@@ -177,7 +179,7 @@ fn Meeting.enter(edit self, entry: Entry) {
 
   line = entry.line
   match entry.statement {
-    :quorum(_) | :majority(_) => {}
+    :quorum(_) | :majority(_) | :members(_) => {}
     :arrive(names) => for name in names { @arrive(name) }
     :leave(names) => for name in names { @leave(name) }
     :motion(label, wording) => {
@@ -195,30 +197,38 @@ fn Meeting.enter(edit self, entry: Entry) {
   }
 }
 
-fn member_key(name: Str) -> Text { unicode.name_key(words.straighten(name)) }
+// Returns the key of the member with this name. Without a roll, any name is a member's.
+fn Meeting.member(self, name: Str) -> Text {
+  key = roll.member_key(name, has_roll: @rules.roll is not none)
+  if @rules.roll is some(members) and not members.has(key) {
+    fail Mistake.new_error("{name} isn't on the roll")
+  }
+
+  key
+}
 
 fn Meeting.arrive(edit self, name: Str) {
-  spec key = member_key(name)
-  claim succeeds == (@room_error is none and not (old @room).has(key))
+  spec key = roll.member_key(name, has_roll: (old @rules).roll is not none)
+  claim succeeds == (@room_error is none and is_member(@rules, key) and not (old @room).has(key))
   claim if succeeds {
     @room.has(key) and @room.has_all(old @room) and @room.size == (old @room).size + 1
   }
 
   if @room_error is some(line) { fail Mistake.follows(line) }
-  if not @room.add(member_key(name)) {
+  if not @room.add(@member(name)) {
     fail Mistake.new_error("{name} arrives, but is already in the room")
   }
 }
 
 fn Meeting.leave(edit self, name: Str) {
-  spec key = member_key(name)
+  spec key = roll.member_key(name, has_roll: (old @rules).roll is not none)
   claim succeeds == (@room_error is none and (old @room).has(key))
   claim if succeeds {
     not @room.has(key) and (old @room).has_all(@room) and @room.size == (old @room).size - 1
   }
 
   if @room_error is some(line) { fail Mistake.follows(line) }
-  if not @room.swap_remove(member_key(name)) {
+  if not @room.swap_remove(@member(name)) {
     fail Mistake.new_error("{name} leaves, but isn't in the room")
   }
 }

@@ -198,3 +198,31 @@ test "nothing is judged without both rules, but malformed lines are still report
   expect outcome.told()[0] == `1 error: the minutes need a line "majority: SHARE"`
   expect hold([]).error_lines() == [1, 1]
 }
+
+// The lines that are given begin at line 6. Di is a member, but isn't in the room.
+fn held_with_roll(lines: [Str]) -> Outcome {
+  opening = "quorum: 3\nmajority: simple\nmembers: Ann, Bo, Cy, Di, Ed\narrive: Ann, Bo, Cy, Ed\n"
+  hold(markup.parse(opening + "motion M: Buy a shed.\n" + lines.join("\n")))
+}
+
+test "with a roll, only a member comes or goes, and only once" {
+  (line, message) = each(
+    ("arrive: Di, Chair", "Chair isn't on the roll"),
+    ("leave: Edd (8:10)", "Edd (8:10) isn't on the roll"),
+    ("arrive: Ann (chair)", "Ann (chair) arrives, but is already in the room"),
+    ("leave: Di (8:10)", "Di (8:10) leaves, but isn't in the room"),
+  )
+  outcome = held_with_roll([carry_m, line, next_motion])
+  expect outcome.told() == ["7 error: {message}"] and outcome.adopted() == ["Buy a shed."]
+}
+
+test "without a roll, brackets still tell members apart" {
+  outcome = held(["leave: Bo", "arrive: Ann (the younger)", carry_m])
+  expect outcome.adopted() == ["Buy a shed."] and outcome.problems.is_empty()
+}
+
+test "a roll at the end gets one error, however much is wrong with it, and withholds everything" {
+  lines: List<Str> = [carry_m, each("members: Ann, Bo, Cy", "members: Bo, Bo", "members Ann")]
+  (outcome, line) = each((held(lines), 6), (held_with_roll(lines), 7))
+  expect outcome.motions.is_empty() and outcome.error_lines() == [line]
+}

@@ -10,6 +10,10 @@ spec fn only_changes(before: [Motion], after: [Motion], motion: Int) -> Bool {
   after.size == before.size and every i, was in before { i == motion or after[i] == was }
 }
 
+spec fn is_member(rules: Rules, key: Str) -> Bool {
+  if rules.roll is some(members) { members.has(key) } else { true }
+}
+
 // The number of arrivals, less the number of departures.
 spec fn head_count(entries: [Entry]) -> Int { entries.sum(entry => net_arrivals(entry.statement)) }
 
@@ -81,7 +85,7 @@ spec fn is_explained(motion: Motion, problems: [Problem]) -> Bool {
 // Whether an entry has had its effect on the question that it names, and on no other motion.
 spec fn Meeting.plays_into(self, after: [Motion], entry: Entry) -> Bool {
   match entry.statement {
-    :quorum(_) | :majority(_) | :arrive(_) | :leave(_) => after == @motions
+    :quorum(_) | :majority(_) | :members(_) | :arrive(_) | :leave(_) => after == @motions
     :motion(label, wording) => after.size == @motions.size + 1
       and after[..@motions.size] == @motions
       and after[@motions.size].questions.size == 1

@@ -1,7 +1,8 @@
-// Finds the quorum and the majority, which hold for the whole file wherever they're stated.
+// Finds the quorum, the majority and the roll, which hold for the whole file.
 import ./markup { Entry, Keyword, Statement }
 import ./problem { Problem }
-import ./voting { Rules }
+import ./roll
+import ./voting { Roll, Rules }
 
 // Whether the entries give these rules, and no others.
 pub spec fn are_stated(entries: [Entry], rules: Rules) -> Bool {
@@ -17,8 +18,8 @@ pub spec fn are_stated(entries: [Entry], rules: Rules) -> Bool {
     }
 }
 
-// Returns none unless each rule is stated once, and can be read. A malformed line isn't added to
-// the problems here, since it's reported with the others.
+// Returns none unless each rule is stated once, and can be read, and any roll is sound. A malformed
+// line isn't added to the problems here, since it's reported with the others.
 pub fn find(entries: [Entry], edit problems: List<Problem>) -> Rules? {
   claim if result is some(rules) { are_stated(entries, rules) }
   claim if result is none {
@@ -28,15 +29,21 @@ pub fn find(entries: [Entry], edit problems: List<Problem>) -> Rules? {
 
   quorum = only_statement(entries, :quorum, edit problems)
   majority = only_statement(entries, :majority, edit problems)
+  members: Roll? = match roll.find(entries, edit problems) {
+    :found(found) => found
+    :absent => none
+    :faulty => return none
+  }
+
   (some(:quorum(fewest)), some(:majority(needed))) = (quorum, majority) else return none
-  Rules { quorum: fewest, majority: needed }
+  Rules { quorum: fewest, majority: needed, roll: members }
 }
 
 fn only_statement(entries: [Entry], rule: Keyword, edit problems: List<Problem>) -> Statement? {
   claim (old problems).is_prefix_of(problems)
   claim if result is none { problems.any(each => each.severity == :error) }
 
-  stated = entries.filter(entry => states(entry.statement, rule))
+  stated = entries.filter(entry => entry.statement.keyword() == rule)
   first = stated.first() else {
     problems.push(Problem { line: 1, message: "the minutes need a line \"{rule.form}\"" })
     return none
@@ -48,13 +55,4 @@ fn only_statement(entries: [Entry], rule: Keyword, edit problems: List<Problem>)
   }
 
   if stated.size == 1 { first.statement } else { none }
-}
-
-fn states(statement: Statement, rule: Keyword) -> Bool {
-  match statement {
-    :quorum(_) => rule == :quorum
-    :majority(_) => rule == :majority
-    :malformed(malformed) => malformed.keyword == rule
-    else => false
-  }
 }

@@ -8,7 +8,11 @@ pub data Majority { comparison: Comparison, numerator: Size, denominator: Size, 
   where 0 < numerator <= denominator
 
 pub type Quorum = Size where it >= 1
-pub data Rules { quorum: Quorum, majority: Majority }
+
+// The keys of the members' names.
+pub type Roll = Set<Text>
+
+pub data Rules { quorum: Quorum, majority: Majority, roll: Roll? = none }
 
 pub data Tally { in_favor: Size, against: Size, abstaining: Size = 0 }
 
