@@ -1,7 +1,7 @@
 // Reads what follows the colon on each kind of line.
 import unicode
 import ./change { Action, Change }
-import ./voting { Base, Comparison, Majority, Quorum, Tally }
+import ./voting { Base, Comparison, Majority, Quorum, Share, StatedQuorum, Tally }
 import ./words { Word }
 
 pub data SyntaxError { message: Text }
@@ -15,42 +15,62 @@ fn number(text: Str) -> Size {
   Size.of(text.to_int() else fail too_large) else fail too_large
 }
 
-pub fn quorum(text: Str) -> Quorum {
-  digits = unicode.words(text).join(" ")
-  Quorum.of(number(digits)) else fail SyntaxError { message: "a quorum is at least 1" }
+pub fn quorum(text: Str) -> StatedQuorum {
+  parts = unicode.words(text)
+  if share_of(parts, "a quorum is more than none of the members") is some((share, whole)) {
+    if whole != "all members" { fail SyntaxError { message: "expected \"of all members\"" } }
+    return :of_all_members(share)
+  }
+
+  :fixed(Quorum.of(number(parts.join(" ")))
+    else fail SyntaxError { message: "a quorum is at least 1" })
 }
 
 pub fn majority(text: Str) -> Majority {
   parts = unicode.words(text)
   match parts {
-    ["simple"] => share(:more_than, "1/2", "votes cast")
-    ["two-thirds"] => share(:at_least, "2/3", "votes cast")
-    ["unanimous"] => share(:at_least, "1/1", "votes cast")
-    ["more", "than", fraction, "of", ..] => share(:more_than, fraction, parts[4..].join(" "))
-    ["at", "least", fraction, "of", ..] => share(:at_least, fraction, parts[4..].join(" "))
-    else => fail SyntaxError {
+    ["simple"] => return majority("more than 1/2 of votes cast")
+    ["two-thirds"] => return majority("at least 2/3 of votes cast")
+    ["unanimous"] => return majority("at least 1/1 of votes cast")
+    else => {}
+  }
+
+  (share, whole) = share_of(parts, "a majority is more than none of the votes")
+    else fail SyntaxError {
       message: "expected simple, two-thirds, unanimous, or a share that begins \"more than\" or "
         + "\"at least\", as in \"at least 3/4 of members present\"",
     }
+
+  base: Base = match whole {
+    "votes cast" => :votes_cast
+    "members present" => :members_present
+    "all members" => :all_members
+    else => fail SyntaxError {
+      message: `expected "of votes cast" or "of members present", or with a roll "of all members"`,
+    }
   }
+
+  Majority { share, base }
 }
 
-fn share(comparison: Comparison, fraction: Str, whole: Str) -> Majority {
+// Reads "at least 2/3 of WHOLE" as a share and its whole. Returns none for words of another shape.
+fn share_of(parts: [Str], lower_limit: Str) -> (Share, Text)? {
+  comparison: Comparison = match parts {
+    ["more", "than", _, "of", ..] => :more_than
+    ["at", "least", _, "of", ..] => :at_least
+    else => return none
+  }
+
+  fraction = parts[2]
   (above, some(below)) = fraction.cut('/')
     else fail SyntaxError { message: "expected a fraction such as 2/3, but found \"{fraction}\"" }
   numerator = number(above)
   denominator = number(below)
   if not 0 < numerator <= denominator or (comparison == :more_than and numerator == denominator) {
-    fail SyntaxError { message: "a majority is more than none of the votes, and no more than all" }
+    fail SyntaxError { message: "{lower_limit}, and no more than all" }
   }
 
-  base: Base = match whole {
-    "votes cast" => :votes_cast
-    "members present" => :members_present
-    else => fail SyntaxError { message: "expected \"of votes cast\" or \"of members present\"" }
-  }
-
-  Majority { comparison, numerator, denominator, base }
+  (Share { comparison, numerator, denominator }, parts[4..].join(" "))
 }
 
 // Each name counts toward the quorum, so a list is refused if it might hold more or fewer members

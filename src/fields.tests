@@ -1,9 +1,18 @@
 import ./words { split }
 
 test "a quorum is a whole number from 1" {
-  expect quorum(" 12 ") == 12
+  expect quorum(" 12 ") == :fixed(12)
   expect quorum(
     each("", "0", "-1", "+3", "five", "5 6", "100000000000000000", "99999999999999999999")
+  ) fails SyntaxError { .. }
+}
+
+const three_quarters = Share { comparison: :at_least, numerator: 3, denominator: 4 }
+
+test "a quorum may be a share of all members, and of nothing else" {
+  expect quorum(" at least  3/4 of all\nmembers") == :of_all_members(three_quarters)
+  expect quorum(
+    each("simple", "at least 3", "at least 3/4 of members present", "more than 1/2 of votes cast")
   ) fails SyntaxError { .. }
 }
 
@@ -12,7 +21,9 @@ test "a majority is named, or given as a share" {
   expect majority("two-thirds") == majority("at least 2/3 of votes cast")
   expect majority("unanimous") == majority("at least 1/1 of votes cast")
   expect majority(" at  least 3/4 of members present")
-    == Majority { comparison: :at_least, numerator: 3, denominator: 4, base: :members_present }
+    == Majority { share: three_quarters, base: :members_present }
+  expect majority("at least 3/4 of all members")
+    == Majority { share: three_quarters, base: :all_members }
 }
 
 test "a majority that's vague or impossible is refused" {
@@ -21,6 +32,8 @@ test "a majority that's vague or impossible is refused" {
   for text in vague { expect majority(text) fails SyntaxError { .. } }
   for text in impossible {
     expect majority("{text} of votes cast") fails SyntaxError { .. }
+    expect majority("{text} of all members") fails SyntaxError { .. }
+    expect quorum("{text} of all members") fails SyntaxError { .. }
   }
 }
 

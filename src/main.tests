@@ -235,6 +235,35 @@ test "a roll that lists a member twice withholds everything" with scenarios {
   expect_run("in", minutes, CommandResult { exit_code: 1, stdout, stderr }, top: "")
 }
 
+test "a quorum and a majority may be shares of the roll" with scenarios {
+  minutes = """
+    quorum: more than 1/2 of all members
+    majority: at least 1/2 of all members
+    members: Ann, Bo, Cy, Di, Ed, Flo
+    arrive: Ann, Bo, Cy
+    motion M1: Buy a mower.
+    vote M1: 3 for, 0 against
+    arrive: Di
+    vote M1: 3 for, 1 against
+    motion M2: Sell the shed.
+    vote M2: 2 for, 0 against, 2 abstaining
+    """
+  stdout = "Resolution M1 (line 8: 3 for, 1 against; 4 present)\n  Buy a mower.\n"
+  stderr = "in:6: warning: the vote on M1 is rejected: 3 present, and the quorum is 4\n"
+  expect_run("in", minutes, CommandResult { stdout, stderr }, top: "")
+}
+
+test "a share of all members withholds everything if there's no roll" with scenarios {
+  top = "quorum: at least 1/2 of all members\nmajority: simple\narrive: Ann, Bo, Cy\n"
+  expected = CommandResult {
+    exit_code: 1,
+    stdout: "INCOMPLETE: the minutes have 1 error.\n",
+    stderr: "in:1: error: a share of all members needs a roll, in a line \"members: NAME, NAME\"\n",
+  }
+
+  expect_run("in", "motion M1: Buy a mower.\nvote M1: 3 for, 0 against", expected, top)
+}
+
 test "the trace comes before the resolutions" with scenarios {
   stdout = """
     Trace of M (adopted)

@@ -2,7 +2,7 @@
 import unicode
 import ./change { Change }
 import ./fields { SyntaxError }
-import ./voting { Majority, Quorum, Tally }
+import ./voting { Majority, StatedQuorum, Tally }
 import ./words { Word }
 
 pub table Keyword | form: Str {
@@ -20,7 +20,7 @@ pub table Keyword | form: Str {
 pub data Entry { line: Int, statement: Statement }
 
 pub type Statement =
-  | quorum(Quorum)
+  | quorum(StatedQuorum)
   | majority(Majority)
   | members(names: List<Text>)
   | arrive(names: List<Text>)
@@ -70,6 +70,14 @@ pub fn Statement.new_label(self) -> Text? {
     :motion(label, _) | :amend(label, _, _) => label
     :malformed(malformed) if malformed.keyword is some(:motion | :amend) => malformed.labels.first()
     else => none
+  }
+}
+
+pub fn Statement.needs_roll(self) -> Bool {
+  match self {
+    :quorum(quorum) => quorum is :of_all_members(_)
+    :majority(majority) => majority.base == :all_members
+    else => false
   }
 }
 

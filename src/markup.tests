@@ -8,7 +8,7 @@ fn malformed_lines(file: [u8]) -> List<Int> {
 test "entries keep their lines, past comments, indentation and continuations" {
   file = "\u{feff}# Minutes\r\nquorum: 3\r\n\r\nmotion M1: Note:\r\n  | item #2.\r\n\twithdraw M1"
   expect parse(file) == [
-    Entry { line: 2, statement: :quorum(3) },
+    Entry { line: 2, statement: :quorum(:fixed(3)) },
     Entry { line: 4, statement: :motion("M1", split("Note: item #2.")) },
     Entry { line: 6, statement: :withdraw("M1") },
   ]
@@ -45,7 +45,7 @@ test "a malformed line is reported, and the next is still read" {
   )
   file = "\n{line}\nquorum: 3"
   expect malformed_lines(file) == [2]
-  expect parse(file)[1] == Entry { line: 3, statement: :quorum(3) }
+  expect parse(file)[1] == Entry { line: 3, statement: :quorum(:fixed(3)) }
 }
 
 test "a continuation can't reach across a comment or a blank line" {

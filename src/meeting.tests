@@ -226,3 +226,10 @@ test "a roll at the end gets one error, however much is wrong with it, and withh
   (outcome, line) = each((held(lines), 6), (held_with_roll(lines), 7))
   expect outcome.motions.is_empty() and outcome.error_lines() == [line]
 }
+
+test "a share of all members is an error of its own only if no line is a roll" {
+  shares = "quorum: at least 1/2 of all members\nmajority: at least 1/2 of all members"
+  (members, lines): (Str, List<Int>) = each(("", [1, 2]), ("members:", [3]), ("members: A, a", [3]))
+  outcome = hold(markup.parse("{shares}\n{members}\narrive: Ann, Bo\n{next_motion}"))
+  expect outcome.motions.is_empty() and outcome.error_lines() == lines
+}

@@ -32,7 +32,7 @@ spec fn carries(statement: Statement, label: Str, present: Int, rules: Rules) ->
     and Size.of(present) is some(in_room)
     and in_room >= rules.quorum
     and in_room >= tally.total()
-    and rules.majority.is_reached_by(Vote { tally, present: in_room })
+    and rules.majority.is_reached_by(Vote { tally, present: in_room }, rules.roll)
 }
 
 // Whether each adopted question, at any depth, was carried by one of the first `count` entries.

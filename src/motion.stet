@@ -131,7 +131,7 @@ pub fn Motion.amend(edit self, parent: Size, label: Str, line: Int, change: Chan
 pub fn Motion.vote(edit self, question: Size, line: Int, vote: Vote, rules: Rules) {
   require @is_open(question)
   spec before = old @questions
-  spec is_carried = vote.present >= rules.quorum and rules.majority.is_reached_by(vote)
+  spec is_carried = vote.present >= rules.quorum and rules.majority.is_reached_by(vote, rules.roll)
 
   claim @questions.size == before.size
   claim if vote.present < rules.quorum { @questions == before }

@@ -1,9 +1,12 @@
-import ./voting { Majority, Tally }
+import ./voting { Majority, Share, Tally }
 import ./words { split }
 
 const rules = Rules {
   quorum: 3,
-  majority: Majority { comparison: :more_than, numerator: 1, denominator: 2, base: :votes_cast },
+  majority: Majority {
+    share: Share { comparison: :more_than, numerator: 1, denominator: 2 },
+    base: :votes_cast,
+  },
 }
 
 const yes = Vote { tally: Tally { in_favor: 3, against: 0 }, present: 3 }

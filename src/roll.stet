@@ -22,6 +22,8 @@ fn without_brackets(name: Str) -> Text {
   unicode.words(kept).join(" ")
 }
 
+pub fn needed_by(what: Str) -> Text { "{what} needs a roll, in a line \"{Keyword.members.form}\"" }
+
 pub type Search = found(Roll) | absent | faulty
 
 // Each roll that's at fault gets one error. A malformed one isn't added to the problems here, since

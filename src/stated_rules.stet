@@ -2,7 +2,7 @@
 import ./markup { Entry, Keyword, Statement }
 import ./problem { Problem }
 import ./roll
-import ./voting { Roll, Rules }
+import ./voting { Quorum, Roll, Rules }
 
 // Whether the entries give these rules, and no others.
 pub spec fn are_stated(entries: [Entry], rules: Rules) -> Bool {
@@ -10,7 +10,10 @@ pub spec fn are_stated(entries: [Entry], rules: Rules) -> Bool {
     and any entry in entries { entry.statement is :majority(_) }
     and every entry in entries {
       match entry.statement {
-        :quorum(quorum) => quorum == rules.quorum
+        :quorum(:fixed(quorum)) => quorum == rules.quorum
+        :quorum(:of_all_members(share)) => rules.roll is some(members)
+          and share.is_met_by(rules.quorum, members.size)
+          and not share.is_met_by(rules.quorum - 1, members.size)
         :majority(majority) => majority == rules.majority
         :malformed(malformed) => malformed.keyword is not some(:quorum | :majority)
         else => true
@@ -27,19 +30,31 @@ pub fn find(entries: [Entry], edit problems: List<Problem>) -> Rules? {
       or entries.any(entry => entry.statement is :malformed(_))
   }
 
-  quorum = only_statement(entries, :quorum, edit problems)
-  majority = only_statement(entries, :majority, edit problems)
-  members: Roll? = match roll.find(entries, edit problems) {
+  search = roll.find(entries, edit problems)
+  has_roll = search is not :absent
+  quorum = only_statement(entries, :quorum, has_roll, edit problems)
+  majority = only_statement(entries, :majority, has_roll, edit problems)
+  (some(:quorum(stated)), some(:majority(needed))) = (quorum, majority) else return none
+  members: Roll? = match take search {
     :found(found) => found
     :absent => none
     :faulty => return none
   }
 
-  (some(:quorum(fewest)), some(:majority(needed))) = (quorum, majority) else return none
+  fewest: Quorum = match stated {
+    :fixed(number) => number
+    :of_all_members(share) => Int(share.fewest_of(members?.size else panic("a share has a roll")))
+  }
+
   Rules { quorum: fewest, majority: needed, roll: members }
 }
 
-fn only_statement(entries: [Entry], rule: Keyword, edit problems: List<Problem>) -> Statement? {
+fn only_statement(
+  entries: [Entry],
+  rule: Keyword,
+  has_roll: Bool,
+  edit problems: List<Problem>,
+) -> Statement? {
   claim (old problems).is_prefix_of(problems)
   claim if result is none { problems.any(each => each.severity == :error) }
 
@@ -52,6 +67,11 @@ fn only_statement(entries: [Entry], rule: Keyword, edit problems: List<Problem>)
   for again in stated[1..] {
     message = "the {rule.name} was already stated at line {first.line}"
     problems.push(Problem { line: again.line, message })
+  }
+
+  if first.statement.needs_roll() and not has_roll {
+    problems.push(Problem { line: first.line, message: roll.needed_by("a share of all members") })
+    return none
   }
 
   if stated.size == 1 { first.statement } else { none }

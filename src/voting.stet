@@ -1,13 +1,17 @@
 // Judges one vote by the quorum and the majority that the minutes state.
 
 pub type Comparison = more_than | at_least
-pub type Base = votes_cast | members_present
+pub type Base = votes_cast | members_present | all_members
 
-// As in "at least 2/3 of members present".
-pub data Majority { comparison: Comparison, numerator: Size, denominator: Size, base: Base }
+// As in "at least 2/3".
+pub data Share { comparison: Comparison, numerator: Size, denominator: Size }
   where 0 < numerator <= denominator
 
+// As in "at least 2/3 of members present".
+pub data Majority { share: Share, base: Base }
+
 pub type Quorum = Size where it >= 1
+pub type StatedQuorum = fixed(Quorum) | of_all_members(Share)
 
 // The keys of the members' names.
 pub type Roll = Set<Text>
@@ -27,43 +31,61 @@ pub data Vote { tally: Tally, present: Size }
 
 pub type Verdict = carried | lost | no_quorum
 
-pub spec fn Majority.is_reached_by(self, vote: Vote) -> Bool {
-  whole = match @base {
-    :votes_cast => vote.tally.in_favor + vote.tally.against
-    :members_present => vote.present
-  }
-
+pub spec fn Share.is_met_by(self, part: Int, whole: Int) -> Bool {
   match @comparison {
-    :more_than => vote.tally.in_favor * @denominator > whole * @numerator
-    :at_least =>
-      vote.tally.in_favor > 0 and vote.tally.in_favor * @denominator >= whole * @numerator
+    :more_than => part * @denominator > whole * @numerator
+    :at_least => part > 0 and part * @denominator >= whole * @numerator
+  }
+}
+
+pub spec fn Majority.is_reached_by(self, vote: Vote, roll: Roll?) -> Bool {
+  in_favor = vote.tally.in_favor
+  match @base {
+    :votes_cast => @share.is_met_by(in_favor, in_favor + vote.tally.against)
+    :members_present => @share.is_met_by(in_favor, vote.present)
+    :all_members => roll is some(members) and @share.is_met_by(in_favor, members.size)
   }
 }
 
 pub fn Rules.judge(self, vote: Vote) -> Verdict {
   claim (result == :no_quorum) == (vote.present < @quorum)
-  claim (result == :carried) == (vote.present >= @quorum and @majority.is_reached_by(vote))
+  claim (result == :carried) == (vote.present >= @quorum and @majority.is_reached_by(vote, @roll))
 
   // Whatever the file asks for, nothing passes that nobody voted for.
   claim if result == :carried { vote.tally.in_favor > 0 }
 
   if vote.present < @quorum { return :no_quorum }
-  if vote.tally.in_favor >= @majority.votes_needed(vote) { :carried } else { :lost }
+
+  whole = match @majority.base {
+    :votes_cast => vote.tally.in_favor + vote.tally.against
+    :members_present => vote.present
+    :all_members => @roll?.size else panic("a share of all members is refused without a roll")
+  }
+
+  if vote.tally.in_favor >= @majority.share.fewest_of(whole) { :carried } else { :lost }
 }
 
-// Returns the fewest votes in favor that would be this majority of the vote's base.
-pub fn Majority.votes_needed(self, vote: Vote) -> i128 {
-  base = if @base == :votes_cast { vote.tally.in_favor + vote.tally.against } else { vote.present }
-  share = i128(base) * @numerator
-  is_exact = share > 0 and share % @denominator == 0
-  share / @denominator + if @comparison == :at_least and is_exact { 0 } else { 1 }
+// Returns the smallest number that's this share of the whole.
+pub fn Share.fewest_of(self, whole: Int) -> i128 {
+  require whole >= 0
+  claim @is_met_by(result, whole) and not @is_met_by(result - 1, whole)
+
+  product = i128(whole) * @numerator
+  is_exact = product > 0 and product % @denominator == 0
+  product / @denominator + if @comparison == :at_least and is_exact { 0 } else { 1 }
 }
 
 // A majority of more than half never lets the smaller side win, or a tie pass.
 pub proof fn the_larger_side_wins(rules: Rules, vote: Vote) {
+  spec share = rules.majority.share
+
   require vote.tally.total() <= vote.present
-  require rules.majority.numerator * 2 > rules.majority.denominator
-    or (rules.majority.numerator * 2 == rules.majority.denominator
-      and rules.majority.comparison == :more_than)
+  require if rules.majority.base == :all_members {
+    rules.roll is some(members) and vote.present <= members.size
+  }
+
+  require share.numerator * 2 > share.denominator
+    or (share.numerator * 2 == share.denominator and share.comparison == :more_than)
+
   claim if rules.judge(vote) == :carried { vote.tally.in_favor > vote.tally.against }
 }

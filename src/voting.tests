@@ -1,5 +1,10 @@
-const simple = Majority { comparison: :more_than, numerator: 1, denominator: 2, base: :votes_cast }
-const two_thirds = Majority { ..simple, comparison: :at_least, numerator: 2, denominator: 3 }
+const over_half = Share { comparison: :more_than, numerator: 1, denominator: 2 }
+const simple = Majority { share: over_half, base: :votes_cast }
+
+const two_thirds = Majority {
+  ..simple,
+  share: Share { comparison: :at_least, numerator: 2, denominator: 3 },
+}
 
 fn verdict(majority: Majority, in_favor: Size, against: Size, present: Size) -> Verdict {
   Rules { quorum: 5, majority }.judge(Vote { tally: Tally { in_favor, against }, present })
@@ -29,6 +34,15 @@ test "a vote in which nobody takes a side is lost" {
 
 test "the largest numbers don't overflow" {
   most = 1 << 56
-  all = Majority { ..two_thirds, numerator: most, denominator: most }
+  all = Majority {
+    ..simple,
+    share: Share { ..two_thirds.share, numerator: most, denominator: most },
+  }
+
   expect verdict(all, most, most, present: most) == :lost
+}
+
+test "a share comes to the smallest whole number that meets it" {
+  expect [1, 6, 7].map(whole => over_half.fewest_of(whole)) == [1, 4, 4]
+  expect [1, 6, 7].map(whole => two_thirds.share.fewest_of(whole)) == [1, 4, 5]
 }
