@@ -264,6 +264,39 @@ test "a share of all members withholds everything if there's no roll" with scena
   expect_run("in", "motion M1: Buy a mower.\nvote M1: 3 for, 0 against", expected, top)
 }
 
+test "a threshold, higher or lower, holds for its motion and not for an amendment" with scenarios {
+  minutes = """
+    quorum: 3
+    majority: simple
+    arrive: Ann, Bo, Cy, Di, Ed
+    motion M1: Set the dues at £30.
+    threshold M1: two-thirds
+    amend A1 to M1: replace "£30" with "£40"
+    vote A1: 3 for, 2 against
+    vote M1: 4 for, 1 against
+    motion M2: Abolish bylaw 4.
+    threshold M2: two-thirds
+    vote M2: 3 for, 2 against
+    motion M3: Hold a ballot.
+    threshold M3: at least 1/3 of members present
+    vote M3: 2 for, 3 against
+    motion M4: Buy a mower.
+    vote M4: 3 for, 2 against
+    """
+  stdout = """
+    Resolution M1 (line 8: 4 for, 1 against; 5 present)
+      Set the dues at £40.
+
+    Resolution M3 (line 14: 2 for, 3 against; 5 present)
+      Hold a ballot.
+
+    Resolution M4 (line 16: 3 for, 2 against; 5 present)
+      Buy a mower.
+
+    """
+  expect_run("in", minutes, CommandResult { stdout }, top: "")
+}
+
 test "the trace comes before the resolutions" with scenarios {
   stdout = """
     Trace of M (adopted)

@@ -15,6 +15,7 @@ pub table Keyword | form: Str {
   amend           | "amend LABEL to PARENT: CHANGE"
   vote            | "vote LABEL: N for, N against"
   withdraw        | "withdraw LABEL"
+  threshold       | "threshold LABEL: SHARE"
 }
 
 pub data Entry { line: Int, statement: Statement }
@@ -29,6 +30,7 @@ pub type Statement =
   | amend(label: Text, parent: Text, change: Change)
   | vote(label: Text, tally: Tally)
   | withdraw(label: Text)
+  | threshold(label: Text, majority: Majority, typed: Text)
   | malformed(Malformed)
 
 // What could be made out of a malformed entry, which says how far the damage may reach. The labels
@@ -51,6 +53,7 @@ pub fn Statement.keyword(self) -> Keyword? {
     :amend(_, _, _) => :amend
     :vote(_, _) => :vote
     :withdraw(_) => :withdraw
+    :threshold(_, _, _) => :threshold
     :malformed(malformed) => malformed.keyword
   }
 }
@@ -58,7 +61,7 @@ pub fn Statement.keyword(self) -> Keyword? {
 pub fn Statement.labels(self) -> List<Text> {
   match self {
     :quorum(_) | :majority(_) | :members(_) | :arrive(_) | :leave(_) => []
-    :motion(label, _) | :vote(label, _) | :withdraw(label) => [label]
+    :motion(label, _) | :vote(label, _) | :withdraw(label) | :threshold(label, _, _) => [label]
     :amend(label, parent, _) => [label, parent]
     :malformed(malformed) => malformed.labels
   }
@@ -87,7 +90,7 @@ pub fn Statement.may_change_attendance(self) -> Bool {
     :malformed(malformed) =>
       malformed.keyword is none | some(:arrive | :leave) or malformed.mentions_attendance
     :quorum(_) | :majority(_) | :members(_) => false
-    :motion(_, _) | :amend(_, _, _) | :vote(_, _) | :withdraw(_) => false
+    :motion(_, _) | :amend(_, _, _) | :vote(_, _) | :withdraw(_) | :threshold(_, _, _) => false
   }
 }
 
@@ -168,7 +171,7 @@ fn begins_with_head(text: Str) -> Bool {
   (head, some(_)) = text.cut(':') else return false
   match unicode.words(head) {
     ["quorum" | "majority" | "members" | "arrive" | "leave"] => true
-    ["motion" | "vote", _] | ["amend", _, "to", _] => true
+    ["motion" | "vote" | "threshold", _] | ["amend", _, "to", _] => true
     else => false
   }
 }
@@ -217,9 +220,13 @@ fn parse_statement(keyword: Keyword?, head: [Str], body: Str?) -> Statement {
     (:amend, [_, label, "to", parent], some(text)) => :amend(label, parent, fields.amendment(text))
     (:vote, [_, label], some(text)) => :vote(label, fields.tally(text))
     (:withdraw, [_, label], none) => :withdraw(label)
+    (:threshold, [_, label], some(text)) =>
+      :threshold(label, fields.majority(text), single_spaced(text))
     else => fail SyntaxError { message: "expected \"{known.form}\"" }
   }
 }
+
+fn single_spaced(text: Str) -> Text { unicode.words(text).join(" ") }
 
 fn unknown_line(first_word: Str) -> SyntaxError {
   if first_word.starts_with("|") {

@@ -42,6 +42,9 @@ test "a malformed line is reported, and the next is still read" {
     "majority not: simple",
     "members present: Ann",
     "members:",
+    "threshold: simple",
+    "threshold M1 M2: simple",
+    "threshold M1: 2/3",
   )
   file = "\n{line}\nquorum: 3"
   expect malformed_lines(file) == [2]
@@ -53,15 +56,16 @@ test "a continuation can't reach across a comment or a blank line" {
 }
 
 table sample(keyword: Keyword) -> Str {
-  :quorum   => "quorum: 3"
-  :majority => "majority: simple"
-  :members  => "members: Ann, Bo"
-  :arrive   => "arrive: Ann,"
-  :leave    => "leave: Bo"
-  :motion   => "motion M: Go."
-  :amend    => `amend A to M: strike "Go"`
-  :vote     => "vote M: 2 for, 0 against"
-  :withdraw => "withdraw M"
+  :quorum    => "quorum: 3"
+  :majority  => "majority: simple"
+  :members   => "members: Ann, Bo"
+  :arrive    => "arrive: Ann,"
+  :leave     => "leave: Bo"
+  :motion    => "motion M: Go."
+  :amend     => `amend A to M: strike "Go"`
+  :vote      => "vote M: 2 for, 0 against"
+  :withdraw  => "withdraw M"
+  :threshold => "threshold M: two-thirds"
 }
 
 test "no entry swallows a line that begins with a head and its colon, however it's spaced" {
@@ -98,6 +102,7 @@ test "a continued line that doesn't begin with a whole head is wording" {
     "Leave: 20 days",
     "leaves: raked",
     "members present: all",
+    "threshold: £500",
     "vote: yes",
     "vote at 9:30",
     "motion: carried",

@@ -7,7 +7,7 @@ import ./motion { Amends, Motion, main_question }
 import ./problem { Problem }
 import ./roll
 import ./stated_rules
-import ./voting { Rules, Tally, Vote }
+import ./voting { Majority, Rules, Tally, Vote }
 
 pub data Outcome { motions: List<Motion>, problems: List<Problem> }
 
@@ -193,6 +193,7 @@ fn Meeting.enter(edit self, entry: Entry) {
       place = @find_open(label)
       @motions[place.motion].withdraw(place.question, line)
     }
+    :threshold(label, majority, typed) => @set_threshold(label, majority, typed, line)
     :malformed(malformed) => fail Mistake.new_error(malformed.message)
   }
 }
@@ -269,6 +270,17 @@ fn Meeting.vote(edit self, place: Place, tally: Tally, line: Int) {
   }
 }
 
+fn Meeting.set_threshold(edit self, label: Str, majority: Majority, typed: Str, line: Int) {
+  at = @find_open_motion(label)
+  if majority.base == :all_members and @rules.roll is none {
+    fail Mistake.new_error(roll.needed_by("a share of all members"))
+  }
+
+  edit motion = @motions[at]
+  if motion.threshold is not none { fail Mistake.new_error("{label} already has a threshold") }
+  motion.set_threshold(line, majority, typed)
+}
+
 fn Meeting.check_unused(self, label: Str) {
   if @places.get(label) is some(place) {
     first = @motions[place.motion].questions[place.question].line
@@ -287,6 +299,15 @@ fn Meeting.find_open(self, label: Str) -> Place {
   }
 
   place
+}
+
+fn Meeting.find_open_motion(self, label: Str) -> Size {
+  place = @find_open(label)
+  if place.question != main_question {
+    fail Mistake.new_error("{label} is an amendment, and this has to name a motion")
+  }
+
+  place.motion
 }
 
 // Reports an entry that couldn't be played, and withholds all that it could have been meant for.

@@ -233,3 +233,27 @@ test "a share of all members is an error of its own only if no line is a roll" {
   outcome = hold(markup.parse("{shares}\n{members}\narrive: Ann, Bo\n{next_motion}"))
   expect outcome.motions.is_empty() and outcome.error_lines() == lines
 }
+
+test "a threshold that can't be set gets one error, and withholds what's open" {
+  (above, line, message) = each(
+    ("", "threshold Z: simple", "Z hasn't been moved"),
+    (to_barn, "threshold A: simple", "A is an amendment, and this has to name a motion"),
+    (carry_m, "threshold M: simple", "M is no longer open (adopted)"),
+    ("threshold M: simple", "threshold M: simple", "M already has a threshold"),
+    ("", "threshold M simple", `expected "threshold LABEL: SHARE"`),
+    (
+      "",
+      "threshold M: at least 1/3 of all members",
+      `a share of all members needs a roll, in a line "members: NAME, NAME"`,
+    ),
+  )
+  outcome = held([above, "motion O: Go.", line, "vote O: 2 for, 0 against", next_motion])
+  expect outcome.told() == ["7 error: {message}"] and outcome.adopted() == ["Thank Ann."]
+}
+
+test "a threshold doesn't stand in for the quorum, and holds for a vote that's taken again" {
+  outcome =
+    held(["threshold M: unanimous", "leave: Bo", carry_m, "arrive: Bo", "vote M: 2 for, 1 against"])
+  expect outcome.motions[0].main().status == :defeated
+  expect outcome.told() == ["7 warning: the vote on M is rejected: 2 present, and the quorum is 3"]
+}

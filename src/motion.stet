@@ -2,7 +2,7 @@
 part motion_terms
 
 import ./change { Action, Change, Misfit, Span }
-import ./voting { Rules, Verdict, Vote }
+import ./voting { Majority, Rules, Verdict, Vote }
 import ./words { Word }
 
 // A question is anything that can be voted on: the motion, or an amendment at any depth.
@@ -33,6 +33,7 @@ pub type EventKind =
   | fell_with_parent  // It was adopted, but its parent wasn't.
   | misfit(Misfit)    // It couldn't be applied, or couldn't have been if it were carried.
   | withheld(error_line: Int)
+  | given_threshold(typed: Text)
 
 // A change with a few words on each side. Whole copies would make a long history quadratic.
 pub data Excerpt {
@@ -52,6 +53,9 @@ pub const main_question = 0
 pub type Motion {
   pub readonly questions: List<Question>,
   pub readonly history: List<Event>,
+
+  // The majority that the motion itself needs, in place of the file's.
+  pub readonly threshold: Majority? = none,
 
   // An error may have changed the outcome. Later entries are still played, to find more errors.
   pub readonly is_withheld: Bool = false,
@@ -131,7 +135,13 @@ pub fn Motion.amend(edit self, parent: Size, label: Str, line: Int, change: Chan
 pub fn Motion.vote(edit self, question: Size, line: Int, vote: Vote, rules: Rules) {
   require @is_open(question)
   spec before = old @questions
-  spec is_carried = vote.present >= rules.quorum and rules.majority.is_reached_by(vote, rules.roll)
+  spec needed = if question == main_question and old @threshold is some(own) {
+    own
+  } else {
+    rules.majority
+  }
+
+  spec is_carried = vote.present >= rules.quorum and needed.is_reached_by(vote, rules.roll)
 
   claim @questions.size == before.size
   claim if vote.present < rules.quorum { @questions == before }
@@ -164,7 +174,7 @@ pub fn Motion.vote(edit self, question: Size, line: Int, vote: Vote, rules: Rule
   // No other vote withholds the motion.
   claim @is_withheld == (old @is_withheld or @questions[question].status == :unapplied)
 
-  verdict = rules.judge(vote)
+  verdict = rules.judge(vote, if question == main_question { @threshold } else { none })
   @history.push(Event { line, question, kind: :voted(vote, verdict) })
   match verdict {
     :no_quorum => {}
@@ -188,6 +198,13 @@ pub fn Motion.withdraw(edit self, question: Size, line: Int) {
 
   @history.push(Event { line, question, kind: :withdrawn })
   @close(question, line, :withdrawn)
+}
+
+pub fn Motion.set_threshold(edit self, line: Int, majority: Majority, typed: Str) {
+  require @is_open(main_question) and @threshold is none
+
+  @threshold = majority
+  @history.push(Event { line, question: main_question, kind: :given_threshold(typed) })
 }
 
 pub fn Motion.withhold(edit self, line: Int, error_line: Int) {

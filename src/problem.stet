@@ -47,6 +47,7 @@ pub fn in_history(motion: Motion, rules: Rules) -> List<Problem> {
         }
       }
       :moved(_) | :voted(_, _) | :rewritten(_) | :withdrawn | :fell_with_parent => {}
+      :given_threshold(_) => {}
     }
   }
 

@@ -47,22 +47,25 @@ pub spec fn Majority.is_reached_by(self, vote: Vote, roll: Roll?) -> Bool {
   }
 }
 
-pub fn Rules.judge(self, vote: Vote) -> Verdict {
+// A threshold takes the place of the file's majority.
+pub fn Rules.judge(self, vote: Vote, threshold: Majority? = none) -> Verdict {
   claim (result == :no_quorum) == (vote.present < @quorum)
-  claim (result == :carried) == (vote.present >= @quorum and @majority.is_reached_by(vote, @roll))
+  claim (result == :carried)
+    == (vote.present >= @quorum and (threshold else @majority).is_reached_by(vote, @roll))
 
   // Whatever the file asks for, nothing passes that nobody voted for.
   claim if result == :carried { vote.tally.in_favor > 0 }
 
   if vote.present < @quorum { return :no_quorum }
 
-  whole = match @majority.base {
+  majority = threshold else @majority
+  whole = match majority.base {
     :votes_cast => vote.tally.in_favor + vote.tally.against
     :members_present => vote.present
     :all_members => @roll?.size else panic("a share of all members is refused without a roll")
   }
 
-  if vote.tally.in_favor >= @majority.share.fewest_of(whole) { :carried } else { :lost }
+  if vote.tally.in_favor >= majority.share.fewest_of(whole) { :carried } else { :lost }
 }
 
 // Returns the smallest number that's this share of the whole.
@@ -76,16 +79,17 @@ pub fn Share.fewest_of(self, whole: Int) -> i128 {
 }
 
 // A majority of more than half never lets the smaller side win, or a tie pass.
-pub proof fn the_larger_side_wins(rules: Rules, vote: Vote) {
-  spec share = rules.majority.share
+pub proof fn the_larger_side_wins(rules: Rules, vote: Vote, threshold: Majority?) {
+  spec majority = threshold else rules.majority
+  spec share = majority.share
 
   require vote.tally.total() <= vote.present
-  require if rules.majority.base == :all_members {
+  require if majority.base == :all_members {
     rules.roll is some(members) and vote.present <= members.size
   }
 
   require share.numerator * 2 > share.denominator
     or (share.numerator * 2 == share.denominator and share.comparison == :more_than)
 
-  claim if rules.judge(vote) == :carried { vote.tally.in_favor > vote.tally.against }
+  claim if rules.judge(vote, threshold) == :carried { vote.tally.in_favor > vote.tally.against }
 }
