@@ -15,6 +15,7 @@ pub table Keyword | form: Str {
   amend           | "amend LABEL to PARENT: CHANGE"
   vote            | "vote LABEL: N for, N against"
   withdraw        | "withdraw LABEL"
+  recuse          | "recuse LABEL: NAME, NAME"
   threshold       | "threshold LABEL: SHARE"
 }
 
@@ -30,6 +31,7 @@ pub type Statement =
   | amend(label: Text, parent: Text, change: Change)
   | vote(label: Text, tally: Tally)
   | withdraw(label: Text)
+  | recuse(label: Text, names: List<Text>, typed: Text)
   | threshold(label: Text, majority: Majority, typed: Text)
   | malformed(Malformed)
 
@@ -53,6 +55,7 @@ pub fn Statement.keyword(self) -> Keyword? {
     :amend(_, _, _) => :amend
     :vote(_, _) => :vote
     :withdraw(_) => :withdraw
+    :recuse(_, _, _) => :recuse
     :threshold(_, _, _) => :threshold
     :malformed(malformed) => malformed.keyword
   }
@@ -61,7 +64,8 @@ pub fn Statement.keyword(self) -> Keyword? {
 pub fn Statement.labels(self) -> List<Text> {
   match self {
     :quorum(_) | :majority(_) | :members(_) | :arrive(_) | :leave(_) => []
-    :motion(label, _) | :vote(label, _) | :withdraw(label) | :threshold(label, _, _) => [label]
+    :motion(label, _) | :vote(label, _) | :withdraw(label) => [label]
+    :recuse(label, _, _) | :threshold(label, _, _) => [label]
     :amend(label, parent, _) => [label, parent]
     :malformed(malformed) => malformed.labels
   }
@@ -90,7 +94,8 @@ pub fn Statement.may_change_attendance(self) -> Bool {
     :malformed(malformed) =>
       malformed.keyword is none | some(:arrive | :leave) or malformed.mentions_attendance
     :quorum(_) | :majority(_) | :members(_) => false
-    :motion(_, _) | :amend(_, _, _) | :vote(_, _) | :withdraw(_) | :threshold(_, _, _) => false
+    :motion(_, _) | :amend(_, _, _) | :vote(_, _) | :withdraw(_) => false
+    :recuse(_, _, _) | :threshold(_, _, _) => false
   }
 }
 
@@ -171,7 +176,7 @@ fn begins_with_head(text: Str) -> Bool {
   (head, some(_)) = text.cut(':') else return false
   match unicode.words(head) {
     ["quorum" | "majority" | "members" | "arrive" | "leave"] => true
-    ["motion" | "vote" | "threshold", _] | ["amend", _, "to", _] => true
+    ["motion" | "vote" | "recuse" | "threshold", _] | ["amend", _, "to", _] => true
     else => false
   }
 }
@@ -220,6 +225,7 @@ fn parse_statement(keyword: Keyword?, head: [Str], body: Str?) -> Statement {
     (:amend, [_, label, "to", parent], some(text)) => :amend(label, parent, fields.amendment(text))
     (:vote, [_, label], some(text)) => :vote(label, fields.tally(text))
     (:withdraw, [_, label], none) => :withdraw(label)
+    (:recuse, [_, label], some(text)) => :recuse(label, fields.names(text), single_spaced(text))
     (:threshold, [_, label], some(text)) =>
       :threshold(label, fields.majority(text), single_spaced(text))
     else => fail SyntaxError { message: "expected \"{known.form}\"" }

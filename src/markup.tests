@@ -42,6 +42,9 @@ test "a malformed line is reported, and the next is still read" {
     "majority not: simple",
     "members present: Ann",
     "members:",
+    "recuse: Ann",
+    "recuse M1 M2: Ann",
+    "recuse M1: Ann and Bo",
     "threshold: simple",
     "threshold M1 M2: simple",
     "threshold M1: 2/3",
@@ -65,6 +68,7 @@ table sample(keyword: Keyword) -> Str {
   :amend     => `amend A to M: strike "Go"`
   :vote      => "vote M: 2 for, 0 against"
   :withdraw  => "withdraw M"
+  :recuse    => "recuse M: Ann"
   :threshold => "threshold M: two-thirds"
 }
 
@@ -102,6 +106,7 @@ test "a continued line that doesn't begin with a whole head is wording" {
     "Leave: 20 days",
     "leaves: raked",
     "members present: all",
+    "recuse the chair: no",
     "threshold: £500",
     "vote: yes",
     "vote at 9:30",

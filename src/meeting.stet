@@ -193,6 +193,7 @@ fn Meeting.enter(edit self, entry: Entry) {
       place = @find_open(label)
       @motions[place.motion].withdraw(place.question, line)
     }
+    :recuse(label, names, typed) => @recuse(label, names, typed, line)
     :threshold(label, majority, typed) => @set_threshold(label, majority, typed, line)
     :malformed(malformed) => fail Mistake.new_error(malformed.message)
   }
@@ -243,31 +244,53 @@ fn Meeting.amend(edit self, label: Str, parent: Str, change: Change, line: Int) 
 
 fn Meeting.vote(edit self, place: Place, tally: Tally, line: Int) {
   spec before = (old @motions)[place.motion]
+  spec present = (old @room).count(key => not before.recused.has(key))
 
-  // Whatever the count says, it's the room that makes a quorum.
-  claim if @room.size < @rules.quorum {
+  // Whatever the count says, it's those in the room who aren't recused that make a quorum.
+  claim if present < @rules.quorum {
     every i, motion in old @motions { @motions[i].questions == motion.questions }
   }
 
-  // The majority is judged by the room too. A count that can't be judged decides nothing.
-  claim if @room_error is none and tally.total() <= @room.size {
-    @motions[place.motion]
-      == after_vote(before, place.question, line, Vote { tally, present: @room.size }, @rules)
+  // The majority is judged by them too. A count that can't be judged decides nothing.
+  claim if @room_error is none and tally.total() <= present {
+    @motions[place.motion] == after_vote(
+      before,
+      place.question,
+      line,
+      Vote { tally, present, recused: @room.size - present },
+      @rules,
+    )
   } else {
     @motions[place.motion].is_withheld and @motions[place.motion].questions == before.questions
   }
 
   edit motion = @motions[place.motion]
-  present = @room.size
+  recused = motion.recused.count(key => @room.has(key))
+  vote = Vote { tally, present: @room.size - recused, recused }
   if @room_error is some(error_line) {
     motion.withhold(line, error_line)
-  } else if tally.total() > present {
-    message = "the count adds up to {tally.total()}, with only {present} present"
+  } else if tally.total() > vote.present {
+    message = "the count adds up to {tally.total()}, with only {vote.attendance()}"
     @problems.push(Problem { line, message })
     motion.withhold(line, error_line: line)
   } else {
-    motion.vote(place.question, line, Vote { tally, present }, @rules)
+    motion.vote(place.question, line, vote, @rules)
   }
+}
+
+fn Meeting.recuse(edit self, label: Str, names: [Text], typed: Str, line: Int) {
+  at = @find_open_motion(label)
+  if @rules.roll is none { fail Mistake.new_error(roll.needed_by("a recusal")) }
+
+  var members = Set<Text>()
+  for name in names {
+    key = @member(name)
+    if @motions[at].recused.has(key) or not members.add(key) {
+      fail Mistake.new_error("{name} is already recused from {label}")
+    }
+  }
+
+  @motions[at].recuse(line, members, typed)
 }
 
 fn Meeting.set_threshold(edit self, label: Str, majority: Majority, typed: Str, line: Int) {

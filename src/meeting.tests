@@ -257,3 +257,45 @@ test "a threshold doesn't stand in for the quorum, and holds for a vote that's t
   expect outcome.motions[0].main().status == :defeated
   expect outcome.told() == ["7 warning: the vote on M is rejected: 2 present, and the quorum is 3"]
 }
+
+test "a recusal that can't be made gets one error, and withholds what's open" {
+  (above, line, message) = each(
+    ("", "recuse Z: Ed", "Z hasn't been moved"),
+    (to_barn, "recuse A: Ed", "A is an amendment, and this has to name a motion"),
+    (carry_m, "recuse M: Ed", "M is no longer open (adopted)"),
+    ("", "recuse M: Ed, Edd, Guest", "Edd isn't on the roll"),
+    ("recuse M: Di", "recuse M: Ed, di (away)", "di (away) is already recused from M"),
+    ("", "recuse M: Ed, ED", "ED is already recused from M"),
+    ("", "recuse M:", "a name is missing"),
+  )
+  outcome = held_with_roll([above, "motion O: Go.", line, "vote O: 2 for, 0 against", next_motion])
+  expect outcome.told() == ["8 error: {message}"] and outcome.adopted() == ["Thank Ann."]
+}
+
+expect held(["recuse M: Bo", carry_m]).told()
+  == [`5 error: a recusal needs a roll, in a line "members: NAME, NAME"`]
+
+test "a recusal or a threshold above its motion isn't silently left out" {
+  outcome = held_with_roll([carry_m, each("recuse N: Ed", "threshold N: unanimous"), next_motion])
+  expect outcome.adopted() == ["Buy a shed."] and outcome.error_lines() == [7]
+}
+
+test "a recusal that's in error recuses nobody" {
+  outcome = held_with_roll(["recuse M: Ed, Edd", "recuse M: Ed", "vote M: 3 for, 0 against"])
+  expect outcome.error_lines() == [6]
+}
+
+test "a recusal leaves an earlier vote alone, and holds for one who arrives later" {
+  outcome = held_with_roll([
+    to_barn,
+    "vote A: 4 for, 0 against",
+    "recuse M: Di",
+    "recuse M: Ed",
+    "arrive: Di",
+    "threshold M: more than 1/2 of members present",
+    carry_m,
+  ])
+  expect outcome.adopted() == ["Buy a barn."] and outcome.problems.is_empty()
+  expect outcome.motions[0].history.last()?.kind
+    == :voted(Vote { tally: Tally { in_favor: 2, against: 0 }, present: 3, recused: 2 }, :carried)
+}

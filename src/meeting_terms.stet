@@ -100,6 +100,8 @@ spec fn Meeting.plays_into(self, after: [Motion], entry: Entry) -> Bool {
     :withdraw(label) => @places.get(label) is some(place)
       and only_changes(@motions, after, place.motion)
       and after[place.motion].questions[place.question].status == :withdrawn
+    :recuse(label, _, _) =>
+      @places.get(label) is some(place) and only_changes(@motions, after, place.motion)
     :threshold(label, majority, _) => @places.get(label) is some(place)
       and only_changes(@motions, after, place.motion)
       and after[place.motion].threshold == majority

@@ -33,6 +33,7 @@ pub type EventKind =
   | fell_with_parent  // It was adopted, but its parent wasn't.
   | misfit(Misfit)    // It couldn't be applied, or couldn't have been if it were carried.
   | withheld(error_line: Int)
+  | recused(typed: Text)
   | given_threshold(typed: Text)
 
 // A change with a few words on each side. Whole copies would make a long history quadratic.
@@ -53,6 +54,9 @@ pub const main_question = 0
 pub type Motion {
   pub readonly questions: List<Question>,
   pub readonly history: List<Event>,
+
+  // The keys of the members who take no part in votes on the motion or its amendments.
+  pub readonly recused: Set<Text> = Set(),
 
   // The majority that the motion itself needs, in place of the file's.
   pub readonly threshold: Majority? = none,
@@ -198,6 +202,13 @@ pub fn Motion.withdraw(edit self, question: Size, line: Int) {
 
   @history.push(Event { line, question, kind: :withdrawn })
   @close(question, line, :withdrawn)
+}
+
+pub fn Motion.recuse(edit self, line: Int, members: Set<Text>, typed: Str) {
+  require @is_open(main_question)
+
+  @recused.add_all(members)
+  @history.push(Event { line, question: main_question, kind: :recused(typed) })
 }
 
 pub fn Motion.set_threshold(edit self, line: Int, majority: Majority, typed: Str) {

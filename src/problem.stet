@@ -35,7 +35,7 @@ pub fn in_history(motion: Motion, rules: Rules) -> List<Problem> {
       :withheld(error_line) => earlier_error = error_line
       :misfit(why) => problems.push(misfit(motion, event, why, earlier_error))
       :voted(vote, :no_quorum) => {
-        reason = "{vote.present} present, and the quorum is {rules.quorum}"
+        reason = "{vote.attendance()}, and the quorum is {rules.quorum}"
         problems.push(warning(event.line, "the vote on {question.label} is rejected: {reason}"))
       }
       :undecided => problems.push(warning(question.line, "{question.label} was never decided"))
@@ -47,7 +47,7 @@ pub fn in_history(motion: Motion, rules: Rules) -> List<Problem> {
         }
       }
       :moved(_) | :voted(_, _) | :rewritten(_) | :withdrawn | :fell_with_parent => {}
-      :given_threshold(_) => {}
+      :recused(_) | :given_threshold(_) => {}
     }
   }
 

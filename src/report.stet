@@ -63,7 +63,7 @@ fn resolution(motion: Motion) -> Resolution? {
 pub fn describe_vote(vote: Vote) -> Text {
   tally = vote.tally
   abstaining = if tally.abstaining > 0 { ", {tally.abstaining} abstaining" } else { "" }
-  "{tally.in_favor} for, {tally.against} against{abstaining}; {vote.present} present"
+  "{tally.in_favor} for, {tally.against} against{abstaining}; {vote.attendance()}"
 }
 
 spec fn Resolution.block(self) -> [u8] {

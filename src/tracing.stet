@@ -35,6 +35,7 @@ fn describe(motion: Motion, event: Event) -> Text {
     :fell_with_parent => "has no effect, as {parent} wasn't adopted"
     :misfit(why) => "doesn't fit: {problem.describe_misfit(why, parent)}"
     :withheld(error_line) => "withheld, because of the error at line {error_line}"
+    :recused(typed) => "recused: {typed}"
     :given_threshold(typed) => "needs: {typed}"
   }
 

@@ -53,6 +53,12 @@ test "a trace shows each change, and what became of every amendment" {
 expect traced("motion M: Go.\nthreshold M:at least  02/3\n| of votes cast ")
   .contains("  line 5  M needs: at least 02/3 of votes cast\n")
 
+test "a recusal is traced as it was typed, with single spaces" {
+  top = "quorum: 1\nmajority: simple\nmembers: Ann, Bo, Cy\nmotion M: Go.\n"
+  outcome = meeting.hold(markup.parse("{top}recuse M:ann,BO\t(late) ,\n|Cy, "))
+  expect render(outcome.motions[0]).contains("  line 5  M recused: ann,BO (late) , Cy,\n")
+}
+
 test "a change in a long text is shown with eight words on each side" {
   business = """
     motion M: a b c d e f g h i j k l m n o p q r s

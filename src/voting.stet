@@ -26,8 +26,17 @@ pub fn Tally.total(self) -> Int {
   @in_favor + @against + @abstaining
 }
 
-// A count, with the number of members who were in the room when it was taken.
-pub data Vote { tally: Tally, present: Size }
+// A count, with the members who were in the room when it was taken. Those who were recused aren't
+// among the present.
+pub data Vote { tally: Tally, present: Size, recused: Size = 0 }
+
+pub fn Vote.attendance(self) -> Text {
+  if @recused == 0 {
+    "{@present} present"
+  } else {
+    "{@present} present, not counting {@recused} recused"
+  }
+}
 
 pub type Verdict = carried | lost | no_quorum
 
