@@ -20,6 +20,8 @@ pub data Item {
   // Only a motion has these. Its story goes on after it's withheld, though its trace doesn't.
   story: List<(Int, Text)> = [],
   error_line: Int? = none,
+  recused: List<Int> = [],
+  threshold: Rule? = none,
 }
 
 pub table Rule         | text: Str {
@@ -29,9 +31,16 @@ pub table Rule         | text: Str {
   half_cast            | "at least 1/2 of votes cast"
   over_half_present    | "more than 1/2 of members present"
   three_fifths_present | "at least 3/5 of members present"
+  over_half_of_all     | "more than 1/2 of all members"
+  third_of_all         | "at least 1/3 of all members"
 }
 
-fn Rule.passes(self, in_favor: Int, against: Int, present: Int) -> Bool {
+fn some_rule(has_roll: Bool, edit rng: random.Rng) -> Rule {
+  allowed = Rule.all.filter(rule => has_roll or not rule.text.ends_with("all members"))
+  allowed[rng.below(allowed.size)]
+}
+
+fn Rule.passes(self, in_favor: Int, against: Int, present: Int, members: Int) -> Bool {
   in_favor > 0 and match self {
     :simple => in_favor > against
     :two_thirds => in_favor >= 2 * against
@@ -39,6 +48,8 @@ fn Rule.passes(self, in_favor: Int, against: Int, present: Int) -> Bool {
     :half_cast => in_favor >= against
     :over_half_present => in_favor > present - in_favor
     :three_fifths_present => 2 * in_favor >= 3 * (present - in_favor)
+    :over_half_of_all => in_favor > members - in_favor
+    :third_of_all => 2 * in_favor >= members - in_favor
   }
 }
 
@@ -48,6 +59,7 @@ pub data Typed { text: Text, first_line: Int, last_line: Int }
 pub data Model {
   quorum: Int,
   rule: Rule,
+  has_roll: Bool,
   is_present: List<Bool>,
   lines: List<Text> = [],
   entries: List<Typed> = [],
@@ -142,6 +154,8 @@ pub fn Model.root(self, id: Int) -> Int {
 }
 
 fn Model.ids(self) -> List<Int> { List.filled_by(@items.size, id => id) }
+
+fn Model.people(self) -> List<Int> { List.filled_by(@is_present.size, person => person) }
 
 pub fn Model.is_withheld(self, id: Int) -> Bool { @items[@root(id)].error_line is not none }
 
@@ -383,7 +397,14 @@ fn Model.amend(edit self, parent: Int, edit rng: random.Rng) {
 }
 
 fn Model.vote(edit self, id: Int, edit rng: random.Rng) {
-  present = @is_present.count(is_here => is_here)
+  in_room = @people().filter(person => @is_present[person])
+  present = in_room.count(person => not @items[@root(id)].recused.has(person))
+  aside = if present < in_room.size {
+    ", not counting {in_room.size - present} recused"
+  } else {
+    ""
+  }
+
   var in_favor = 0, against = 0, abstaining = 0
   dissent = 1 + rng.below(5)
   for _ in 0..present {
@@ -404,17 +425,17 @@ fn Model.vote(edit self, id: Int, edit rng: random.Rng) {
 
   var counts: List<Text> = ["{in_favor} for", "{against} against"]
   if abstaining > 0 { counts.push("{abstaining} abstaining") }
-  shown = "{counts.join(", ")}; {present} present"
+  shown = "{counts.join(", ")}; {present} present{aside}"
   rng.shuffle(edit counts)
   line = @write("vote Q{id}: {counts.join(", ")}", edit rng)
   if is_overcounted {
-    @complain(line, "error: the count adds up to {present + 1}, with only {present} present")
+    @complain(line, "error: the count adds up to {present + 1}, with only {present} present{aside}")
     @withhold(id, line, error_line: line)
   } else if present < @quorum {
     @tell(id, line, "vote rejected, no quorum ({shown})")
-    reason = "{present} present, and the quorum is {@quorum}"
+    reason = "{present} present{aside}, and the quorum is {@quorum}"
     @complain(line, "warning: the vote on Q{id} is rejected: {reason}")
-  } else if @rule.passes(in_favor, against, present) {
+  } else if (@items[id].threshold else @rule).passes(in_favor, against, present, @is_present.size) {
     @tell(id, line, "carried ({shown})")
     @items[id].last_vote = "line {line}: {shown}"
     @carry(id, line)
@@ -424,41 +445,92 @@ fn Model.vote(edit self, id: Int, edit rng: random.Rng) {
   }
 }
 
-// Up to three members come in or go out together, and a name isn't always typed the same way.
+// A name isn't always typed the same way, and with a roll it may have a remark in brackets.
+fn Model.names(self, people: [Int], edit rng: random.Rng) -> Text {
+  var names = List<Text>()
+  for person in people {
+    name = match rng.below(6) {
+      0 | 1 => "O'NEILL  {person}"
+      2 if @has_roll => "O'Neill {person} (7:4{rng.below(10)})"
+      3 if @has_roll => "O'Neill (Pat (chair)) {person}"
+      else => "O'Neill {person}"
+    }
+
+    names.push(retyped(name, edit rng))
+  }
+
+  names.join(", ")
+}
+
+// One or two members are recused, whether or not they're in the room.
+fn Model.recuse(edit self, id: Int, edit rng: random.Rng) {
+  var people = @people().filter(person => not @items[id].recused.has(person))
+  if not @has_roll or people.is_empty() { return }
+
+  rng.shuffle(edit people)
+  people.truncate(1 + rng.below(2))
+  list = @names(people, edit rng)
+  line = @write("recuse Q{id}: {list}", edit rng, ", ")
+  @items[id].recused.append(people)
+  @tell(id, line, "recused: {list.replace("  ", " ")}")
+}
+
+fn Model.set_threshold(edit self, id: Int, edit rng: random.Rng) {
+  if @items[id].threshold is not none { return }
+
+  rule = some_rule(@has_roll, edit rng)
+  line = @write("threshold Q{id}: {rule.text}", edit rng)
+  @items[id].threshold = rule
+  @tell(id, line, "needs: {rule.text}")
+}
+
+// Up to three members come in or go out together.
 fn Model.come_or_go(edit self, edit rng: random.Rng) {
   is_arrival = not @is_present[rng.below(@is_present.size)]
-  var people = List.filled_by(@is_present.size, person => person)
-  people.retain(person => @is_present[person] != is_arrival)
+  var people = @people().filter(person => @is_present[person] != is_arrival)
   rng.shuffle(edit people)
   people.truncate(1 + rng.below(3))
   for person in people { @is_present[person] = is_arrival }
 
-  names =
-    people.map(person => if rng.below(3) == 0 { "O'NEILL  {person}" } else { "O'Neill {person}" })
-  list = retyped(names.join(", "), edit rng)
+  list = @names(people, edit rng)
   _ = @write("{if is_arrival { "arrive" } else { "leave" }}: {list}", edit rng, ", ")
+}
+
+// Returns a quorum, and how the minutes state it.
+fn some_quorum(members: Int, has_roll: Bool, edit rng: random.Rng) -> (Int, Text) {
+  if not has_roll or rng.below(2) == 0 {
+    quorum = 1 + rng.below(members * 2 / 3 + 1)
+    return (quorum, "{quorum}")
+  }
+
+  parts = 2 + rng.below(3)
+  is_strict = rng.below(2) == 0
+  var quorum = 0
+  while quorum * parts < members or (is_strict and quorum * parts == members) { quorum += 1 }
+  (quorum, "{if is_strict { "more than" } else { "at least" }} 1/{parts} of all members")
 }
 
 pub fn made_up_meeting(edit rng: random.Rng) -> Model {
   members = 1 + rng.below(12)
-  var model = Model {
-    quorum: 1 + rng.below(members * 2 / 3 + 1),
-    rule: Rule.all[rng.below(Rule.all.size)],
-    is_present: List.filled(members, true),
+  has_roll = rng.below(2) == 0
+  (quorum, stated_quorum) = some_quorum(members, has_roll, edit rng)
+  rule = some_rule(has_roll, edit rng)
+  var model = Model { quorum, rule, has_roll, is_present: List.filled(members, true) }
+  if has_roll {
+    _ = model.write("members: {model.names(model.people(), edit rng)}", edit rng, ", ")
   }
 
-  names = List.filled_by(members, person => "O'Neill {person}")
-  _ = model.write("arrive: {names.join(", ")}", edit rng, ", ")
+  _ = model.write("arrive: {model.names(model.people(), edit rng)}", edit rng, ", ")
 
   // The rules are usually at the top, but hold for the whole file wherever they are.
   rules_at = List.filled_by(2, _ => if rng.below(4) == 0 { rng.below(60) } else { 0 })
   for step in 0..60 {
-    if step == rules_at[0] { _ = model.write("quorum: {model.quorum}", edit rng) }
+    if step == rules_at[0] { _ = model.write("quorum: {stated_quorum}", edit rng) }
     if step == rules_at[1] { _ = model.write("majority: {model.rule.text}", edit rng) }
 
     open = model.ids().filter(id => model.items[id].fate == :open)
-    roll = rng.below(20)
-    if open.is_empty() or roll == 0 {
+    choice = rng.below(22)
+    if open.is_empty() or choice == 0 {
       original = phrase(edit rng, if rng.below(4) == 0 { 20 } else { 6 })
       line = model.write("motion Q{model.items.size}: {spell(original)}", edit rng)
       model.items.push(Item { line, parent: none, original })
@@ -468,7 +540,7 @@ pub fn made_up_meeting(edit rng: random.Rng) -> Model {
 
     // The latest open question is the usual one, but any of them may be taken up.
     id = open[if rng.below(3) == 0 { rng.below(open.size) } else { open.size - 1 }]
-    match roll {
+    match choice {
       1 | 2 => model.come_or_go(edit rng)
       3 => {
         line = model.write("withdraw Q{id}", edit rng)
@@ -476,6 +548,8 @@ pub fn made_up_meeting(edit rng: random.Rng) -> Model {
         model.close(id, line, :withdrawn)
       }
       4..=11 => model.amend(id, edit rng)
+      20 => model.recuse(model.root(id), edit rng)
+      21 => model.set_threshold(model.root(id), edit rng)
       else => model.vote(id, edit rng)
     }
   }

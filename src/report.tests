@@ -1,5 +1,5 @@
 import random
-import ./made_up { Rule, made_up_meeting }
+import ./made_up { Fate, Rule, made_up_meeting }
 import ./markup
 
 fn held(lines: [Text]) -> Outcome { meeting.hold(markup.parse(lines.join("\n"))) }
@@ -40,7 +40,11 @@ fn slip(entry: Str) -> Text {
   if entry.strip_prefix("arrive") is some(rest) { return "leave{rest}" }
   if entry.strip_prefix("leave") is some(rest) { return "arrive{rest}" }
   if entry.starts_with("amend") { return entry.replace(" to Q", " to Z") }
-  if entry.starts_with("vote") or entry.starts_with("withdraw") { return entry.replace("Q", "Z") }
+  if entry.cut(' ').0 is "vote" | "withdraw" | "recuse" | "threshold" {
+    return entry.replace("Q", "Z")
+  }
+
+  if entry.starts_with("members") { return "{entry}, o'neill 0 (again)" }
   "-{entry}"
 }
 
@@ -65,7 +69,7 @@ test "a garbled line is reported, and never leads to a wrong resolution" (seed: 
 
   // Nor is everything thrown away: what was adopted above it stands, if the rules can still be
   // read.
-  is_rule = entry.text.starts_with("quorum") or entry.text.starts_with("majority")
+  is_rule = entry.text.cut(':').0 is "quorum" | "majority" | "members"
   earlier = resolutions(held(model.lines)).count(each => each.line < entry.first_line)
   if is_rule {
     expect printed(outcome).is_empty()
@@ -147,6 +151,10 @@ test "the made-up meetings reach every kind of warning and step" {
     "quote the apostrophe",
     "may follow",
     "never decided",
+    " recused: ",
+    " recused, and the quorum",
+    " recused)",
+    " needs: ",
     "adopted without it",
     "has no effect",
     "changed: ... ",
@@ -156,5 +164,15 @@ test "the made-up meetings reach every kind of warning and step" {
     `\"`,
   ] {
     expect told.any(text => text.contains(part))
+  }
+}
+
+test "the made-up meetings adopt and defeat motions with thresholds and recusals" {
+  var rng = random.new(1)
+  items = List.filled_by(1000, _ => made_up_meeting(edit rng)).flat_map(model => model.items)
+  for fate in [Fate.adopted, Fate.defeated] {
+    decided = items.filter(item => item.fate == fate)
+    for rule in Rule.all { expect decided.any(item => item.threshold == rule) }
+    expect decided.count(item => not item.recused.is_empty()) >= 10
   }
 }
