@@ -1,5 +1,5 @@
 // Plays the entries in order: who is in the room, and what is moved and decided.
-part meeting_terms
+part meeting_terms, meeting_lemmas
 
 import ./change { Change }
 import ./markup { Entry, Statement }
@@ -42,6 +42,15 @@ type Meeting {
       and @motions[place.motion].questions[place.question].label == label
   }
 
+  // And a motion that isn't withheld is the one that its label leads to.
+  claim every m, motion in @motions {
+    motion.is_withheld
+      or @places.get(motion.main().label) == Place { motion: m, question: main_question }
+  }
+
+  // Without a roll, nobody is recused.
+  claim every motion in @motions { @rules.roll is not none or motion.recused.is_empty() }
+
   // With a roll, nobody else is ever in the room.
   claim every key in @room { is_member(@rules, key) }
 
@@ -50,7 +59,7 @@ type Meeting {
   claim every motion in @motions { is_explained(motion, @problems) }
 
   claim every method { (old @problems).is_prefix_of(@problems) }
-  claim every method { @rules == old @rules }
+  claim every method { identical(@rules, old @rules) }
 
   // No motion is lost, and one that's withheld stays so.
   claim every method {
@@ -103,13 +112,17 @@ pub fn hold(entries: [Entry]) -> Outcome {
 
   var meeting = Meeting { rules }
   for at, entry in entries {
-    invariant meeting.rules == rules
-    invariant if meeting.room_error is none { meeting.room.size == head_count(entries[..at]) }
+    invariant identical(meeting.rules, rules)
+    invariant meeting.has_room_of(entries[..at]) and meeting.has_terms_of(entries[..at])
     invariant are_carried(meeting.motions, entries, at, rules)
     invariant reports_malformed(meeting.problems, entries[..at])
     invariant has_each_motion(meeting.motions, entries[..at])
 
-    meeting.enter(entry) catch mistake { meeting.recover(entry, mistake) }
+    spec before = meeting
+    meeting.play(entry)
+    proof room_follows(before, meeting, entries, at)
+    proof terms_follow(before, meeting, entries, at)
+    proof votes_follow(before, meeting, entries, at)
   }
 
   problems.append(meeting.problems)
@@ -128,8 +141,23 @@ pub fn hold(entries: [Entry]) -> Outcome {
   Outcome { motions, problems: problems.sorted_by(each => each.line) }
 }
 
+fn Meeting.play(edit self, entry: Entry) {
+  claim (old self).moves_room(self, entry.statement)
+  claim (old self).moves_terms(self, entry.statement)
+  claim (old self).adopts_by(@motions, entry.statement)
+  claim if entry.statement is :malformed(_) { problem.has_error_at(@problems, entry.line) }
+  claim has_each_motion(@motions, [entry])
+
+  @enter(entry) catch mistake { @recover(entry, mistake) }
+}
+
 fn Meeting.enter(edit self, entry: Entry) {
-  claim if fails { @motions == old @motions } else { (old self).plays_into(@motions, entry) }
+  claim if fails {
+    identical(@motions, old @motions)
+  } else {
+    (old self).plays_into(@motions, entry)
+  }
+
   claim if fails Mistake.follows(_) {
     has_error(@problems) and entry.statement is not :malformed(_)
   }
@@ -139,20 +167,14 @@ fn Meeting.enter(edit self, entry: Entry) {
     @room.size == (old @room).size + net_arrivals(entry.statement)
   }
 
+  claim if succeeds { (old self).moves_room(self, entry.statement) }
+  claim if succeeds { (old self).moves_terms(self, entry.statement) }
+  claim if fails { identical(@places, old @places) }
+
   claim if entry.statement is not :arrive(_) | :leave(_) { identical(@room, old @room) }
 
   // Only a vote on a question adopts it, and only while it's known who is in the room.
-  claim every m, motion in @motions {
-    every q, question in motion.questions {
-      if question.status == :adopted {
-        (m < (old @motions).size
-            and q < (old @motions)[m].questions.size
-            and (old @motions)[m].questions[q].status == :adopted
-            and (old @motions)[m].questions[q].label == question.label)
-          or (@room_error is none and carries(entry.statement, question.label, @room.size, @rules))
-      }
-    }
-  }
+  claim (old self).adopts_by(@motions, entry.statement)
 
   // A vote is taken on the question that it names, with its own count.
   claim before Meeting.vote(_, place, tally, line) {
@@ -180,8 +202,20 @@ fn Meeting.enter(edit self, entry: Entry) {
   line = entry.line
   match entry.statement {
     :quorum(_) | :majority(_) | :members(_) => {}
-    :arrive(names) => for name in names { @arrive(name) }
-    :leave(names) => for name in names { @leave(name) }
+    :arrive(names) => for at, name in names {
+      invariant @rules.roll is none or every key: Text {
+        @room.has(key) == ((old @room).has(key) or roll.lists(names[..at], key))
+      }
+
+      @arrive(name)
+    }
+    :leave(names) => for at, name in names {
+      invariant @rules.roll is none or every key: Text {
+        @room.has(key) == ((old @room).has(key) and not roll.lists(names[..at], key))
+      }
+
+      @leave(name)
+    }
     :motion(label, wording) => {
       @check_unused(label)
       @places[label] = Place { motion: @motions.size, question: main_question }
@@ -216,6 +250,8 @@ fn Meeting.arrive(edit self, name: Str) {
     @room.has(key) and @room.has_all(old @room) and @room.size == (old @room).size + 1
   }
 
+  claim every other: Text { other == key or @room.has(other) == (old @room).has(other) }
+
   if @room_error is some(line) { fail Mistake.follows(line) }
   if not @room.add(@member(name)) {
     fail Mistake.new_error("{name} arrives, but is already in the room")
@@ -228,6 +264,8 @@ fn Meeting.leave(edit self, name: Str) {
   claim if succeeds {
     not @room.has(key) and (old @room).has_all(@room) and @room.size == (old @room).size - 1
   }
+
+  claim every other: Text { other == key or @room.has(other) == (old @room).has(other) }
 
   if @room_error is some(line) { fail Mistake.follows(line) }
   if not @room.swap_remove(@member(name)) {
@@ -244,7 +282,8 @@ fn Meeting.amend(edit self, label: Str, parent: Str, change: Change, line: Int) 
 
 fn Meeting.vote(edit self, place: Place, tally: Tally, line: Int) {
   spec before = (old @motions)[place.motion]
-  spec present = (old @room).count(key => not before.recused.has(key))
+  spec present = present_in(old @room, before.recused)
+  spec counted = Vote { tally, present, recused: (old @room).size - present }
 
   // Whatever the count says, it's those in the room who aren't recused that make a quorum.
   claim if present < @rules.quorum {
@@ -253,19 +292,13 @@ fn Meeting.vote(edit self, place: Place, tally: Tally, line: Int) {
 
   // The majority is judged by them too. A count that can't be judged decides nothing.
   claim if @room_error is none and tally.total() <= present {
-    @motions[place.motion] == after_vote(
-      before,
-      place.question,
-      line,
-      Vote { tally, present, recused: @room.size - present },
-      @rules,
-    )
+    identical(@motions[place.motion], after_vote(before, place.question, line, counted, old @rules))
   } else {
     @motions[place.motion].is_withheld and @motions[place.motion].questions == before.questions
   }
 
   edit motion = @motions[place.motion]
-  recused = motion.recused.count(key => @room.has(key))
+  recused = count_recused(@room, motion.recused)
   vote = Vote { tally, present: @room.size - recused, recused }
   if @room_error is some(error_line) {
     motion.withhold(line, error_line)
@@ -278,12 +311,28 @@ fn Meeting.vote(edit self, place: Place, tally: Tally, line: Int) {
   }
 }
 
+// Goes through the recused and not the room, so that a vote without them takes no time.
+fn count_recused(room: Set<Text>, recused: Set<Text>) -> Size {
+  claim result == room.size - present_in(room, recused)
+
+  proof counts_agree(room, key => recused.has(key), recused, key => room.has(key))
+  recused.count(key => room.has(key))
+}
+
 fn Meeting.recuse(edit self, label: Str, names: [Text], typed: Str, line: Int) {
+  claim succeeds
+    == ((old self).open_motion(label) is some(motion)
+      and @rules.roll is not none
+      and can_recuse(names, @rules, motion.recused))
+
   at = @find_open_motion(label)
   if @rules.roll is none { fail Mistake.new_error(roll.needed_by("a recusal")) }
 
   var members = Set<Text>()
-  for name in names {
+  for i, name in names {
+    invariant every key: Text { members.has(key) == roll.lists(names[..i], key) }
+    invariant can_recuse(names[..i], @rules, @motions[at].recused)
+
     key = @member(name)
     if @motions[at].recused.has(key) or not members.add(key) {
       fail Mistake.new_error("{name} is already recused from {label}")
@@ -294,6 +343,11 @@ fn Meeting.recuse(edit self, label: Str, names: [Text], typed: Str, line: Int) {
 }
 
 fn Meeting.set_threshold(edit self, label: Str, majority: Majority, typed: Str, line: Int) {
+  claim succeeds
+    == ((old self).open_motion(label) is some(motion)
+      and motion.threshold is none
+      and (majority.base != :all_members or @rules.roll is not none))
+
   at = @find_open_motion(label)
   if majority.base == :all_members and @rules.roll is none {
     fail Mistake.new_error(roll.needed_by("a share of all members"))
@@ -337,6 +391,7 @@ fn Meeting.find_open_motion(self, label: Str) -> Size {
 fn Meeting.recover(edit self, entry: Entry, mistake: Mistake) {
   proved require mistake is :new_error(_) or has_error(@problems)
   claim every i, was in old @motions { @motions[i].questions == was.questions }
+  claim (old self).moves_terms(self, entry.statement)
 
   // The only new motion is the entry's own, as it was moved.
   claim if entry.statement is :motion(label, wording) {
@@ -380,7 +435,12 @@ fn Meeting.recover(edit self, entry: Entry, mistake: Mistake) {
 
   @settled_count = @motions.size
 
-  for label in statement.labels() {
+  labels = statement.labels()
+  for at, label in labels {
+    invariant every done in labels[..at] { @knows(done) }
+    invariant every known, _ in old @spoiled_labels { @spoiled_labels.has(known) }
+    invariant same_terms(old @motions, @motions)
+
     place = @places.get(label)
     if place is some(known) { @motions[known.motion].withhold(entry.line, error_line) }
     if place is none or statement.new_label() == label {

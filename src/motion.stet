@@ -94,9 +94,13 @@ pub type Motion {
   // A question keeps its label, its line, its parent and its action.
   claim every method { same_questions(old @questions, @questions) }
 
+  // A vote that has been recorded is never changed.
+  claim every method { (old @history).is_prefix_of(@history) }
+
 pub fn Motion.new(label: Str, line: Int, wording: [Word]) -> Motion {
   claim result.questions.size == 1 and not result.is_withheld
   claim result.main().is_moved(label, line, wording) and result.main().amends is none
+  claim result.recused.is_empty() and result.threshold is none
 
   Motion {
     questions: [Question { label, line, wording }],
@@ -139,12 +143,7 @@ pub fn Motion.amend(edit self, parent: Size, label: Str, line: Int, change: Chan
 pub fn Motion.vote(edit self, question: Size, line: Int, vote: Vote, rules: Rules) {
   require @is_open(question)
   spec before = old @questions
-  spec needed = if question == main_question and old @threshold is some(own) {
-    own
-  } else {
-    rules.majority
-  }
-
+  spec needed = (old self).majority_for(question, rules)
   spec is_carried = vote.present >= rules.quorum and needed.is_reached_by(vote, rules.roll)
 
   claim @questions.size == before.size
@@ -206,6 +205,9 @@ pub fn Motion.withdraw(edit self, question: Size, line: Int) {
 
 pub fn Motion.recuse(edit self, line: Int, members: Set<Text>, typed: Str) {
   require @is_open(main_question)
+  claim every key: Text {
+    @recused.has(key) == ((old @recused).has(key) or members.has(key))
+  }
 
   @recused.add_all(members)
   @history.push(Event { line, question: main_question, kind: :recused(typed) })

@@ -39,6 +39,11 @@ pub spec fn Question.is_moved(self, label: Str, line: Int, wording: [Word]) -> B
   @status == :open and @label == label and @line == line and @wording == wording
 }
 
+// A threshold holds for the motion itself, and not for its amendments.
+pub spec fn Motion.majority_for(self, question: Int, rules: Rules) -> Majority {
+  if question == main_question and @threshold is some(own) { own } else { rules.majority }
+}
+
 spec fn same_questions(before: [Question], after: [Question]) -> Bool {
   after.size >= before.size and every i, was in before {
     after[i].label == was.label and after[i].line == was.line and after[i].amends == was.amends

@@ -8,6 +8,11 @@ import ./voting { Quorum, Roll, Rules }
 pub spec fn are_stated(entries: [Entry], rules: Rules) -> Bool {
   any entry in entries { entry.statement is :quorum(_) }
     and any entry in entries { entry.statement is :majority(_) }
+    and (if rules.roll is some(members) {
+      roll.is_stated(entries, members)
+    } else {
+      roll.is_absent(entries)
+    })
     and every entry in entries {
       match entry.statement {
         :quorum(:fixed(quorum)) => quorum == rules.quorum
