@@ -112,8 +112,10 @@ pub fn hold(entries: [Entry]) -> Outcome {
 
   var meeting = Meeting { rules }
   for at, entry in entries {
-    invariant identical(meeting.rules, rules)
+    // The room, the recusals and the thresholds are what the entries so far make them.
     invariant meeting.has_room_of(entries[..at]) and meeting.has_terms_of(entries[..at])
+
+    // So whatever has been adopted was judged by the right members and the right majority.
     invariant are_carried(meeting.motions, entries, at, rules)
     invariant reports_malformed(meeting.problems, entries[..at])
     invariant has_each_motion(meeting.motions, entries[..at])
@@ -127,12 +129,11 @@ pub fn hold(entries: [Entry]) -> Outcome {
 
   problems.append(meeting.problems)
   var motions = take meeting.motions
-  for at, edit motion in motions {
+  for edit motion in motions {
     invariant reports_malformed(problems, entries)
 
     // A motion that's withheld for its own amendment only gets its error in this loop.
     invariant every each in motions { is_explained(each, problems) }
-    invariant every done in motions[..at] { reports_unapplied(problems, done) }
 
     motion.adjourn(entries[entries.size - 1].line)
     problems.append(problem.in_history(motion, rules))

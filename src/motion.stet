@@ -286,7 +286,11 @@ fn Motion.close(edit self, question: Size, line: Int, status: Status) {
   var closed: List<Size> = [question]
   while closed.pop() is some(parent) {
     invariant is_tree(@questions) and lapses_are_due(@questions)
+
+    // Any other question that has changed has lapsed.
     invariant closes_one(old @questions, @questions, question, status)
+
+    // Whatever has yet to lapse is below a question on the list.
     invariant lapses_left(@questions, closed)
     invariant every i, each in @questions {
       if each.status == :unapplied and not has_misfit(@history, i) {
@@ -301,7 +305,6 @@ fn Motion.close(edit self, question: Size, line: Int, status: Status) {
 
     for at, inner in copy @questions[parent].amendments {
       invariant is_tree(@questions) and lapses_are_due(@questions)
-      invariant closes_one(old @questions, @questions, question, status)
       invariant lapses_left(@questions, closed + [parent])
 
       // The misfit was recorded above, so no carried amendment is left without its report.

@@ -70,11 +70,6 @@ pub fn find(entries: [Entry], edit problems: List<Problem>) -> Search {
       every above in entries[..at] { above.statement.keyword() != Keyword.arrive }
     }
 
-    invariant if search is :faulty {
-      problems.any(each => each.severity == :error)
-        or entries.any(each => each.statement is :malformed(_))
-    }
-
     keyword = entry.statement.keyword()
     if keyword == Keyword.arrive and first_arrival is none { first_arrival = entry.line }
     if keyword != Keyword.members { continue }
@@ -109,9 +104,7 @@ fn read(names: [Text], earlier_roll: Int?, earlier_arrival: Int?) -> Roll {
   }
 
   var members = Set<Text>()
-  for at, name in names {
-    invariant is_roll_of(names[..at], members)
-
+  for name in names {
     if not members.add(member_key(name, has_roll: true)) {
       fail Fault { message: "{name} is on the roll twice" }
     }
