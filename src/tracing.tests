@@ -3,6 +3,7 @@ import ./markup
 import ./meeting
 
 const sample: [u8] = embed "../examples/allotments.txt"
+const sample_with_roll: [u8] = embed "../examples/bylaws.txt"
 
 // The lines that are given begin at line 4.
 fn traced(business: Str) -> Text {
@@ -86,9 +87,19 @@ test "a withheld motion's trace stops at the error" {
     """
 }
 
+test "the example with a roll reads as README.md says" {
+  outcome = meeting.hold(markup.parse(sample_with_roll))
+  expect outcome.motions.map(motion => motion.main().status) == [:adopted, :defeated]
+  expect report.render(outcome) == """
+    Resolution M1 (line 12: 3 for, 1 against; 4 present, not counting 1 recused)
+      Pay Ed Ruiz £200 for the fence.
+
+    """
+}
+
 test "no damage to a file makes the program panic" (seed: u64, bytes: List<u8>) {
   var rng = random.new(seed)
-  var file = copy sample
+  var file = copy each(sample, sample_with_roll)
   for byte in bytes.first_items(4) {
     at = rng.below(file.size)
     match rng.below(3) {

@@ -58,3 +58,19 @@ status=0
 "$PROGRAM" errors.txt > out 2> err || status=$?
 test "$status" = 1
 test "$(grep -c ': error: ' err)" = 50000
+
+# A roll of 50,000, all in the room, each of whom is recused from one motion that needs all the rest.
+everyone() { awk -v head="$1" 'BEGIN { print head; for (i = 1; i <= 50000; i++) print "| P" i "," }'; }
+{
+  printf 'quorum: more than 1/2 of all members\nmajority: simple\n'
+  everyone members:
+  everyone arrive:
+  awk 'BEGIN { for (i = 1; i <= 50000; i++) {
+    print "motion M" i ": Go."
+    print "recuse M" i ": p" i " (an interest)"
+    print "threshold M" i ": at least 49999/50000 of all members"
+    print "vote M" i ": " 49998 + i % 2 " for, 0 against"
+  } }'
+} | "$PROGRAM" - > out
+test "$(grep -c '^Resolution.*49999 for.*; 49999 present, not counting 1 recused)$' out)" = 25000
+test "$(grep -c '^Resolution' out)" = 25000
