@@ -47,6 +47,8 @@ None.
   reported at line 1. One after a stray `|` isn't stated at all, so it isn't stated twice.
 - Without a roll, whatever looks like a name is counted. `arrive: Ann Lee, Chair` and
   `arrive: Lee, Ann` are two members each, and so is one who arrives twice under two spellings.
+- Any line whose first word is "members" is taken for a roll, so `members thanked the chair` is a
+  malformed one, and withholds everything.
 - A roll is late below any arrival, even a malformed one. One that counts as a line that can't be
   recognized, as after a stray `|`, isn't stated at all.
 - A share of all members isn't a second error if the roll is there, but is at fault.

@@ -67,16 +67,20 @@ which has no colon.
 |-|-|
 | `quorum: 4` | The fewest members who must be in the room for a vote to count. State it once. |
 | `majority: simple` | What a vote needs. State it once. |
+| `members: Ann, Bo` | The roll, which lists every member. It's optional. State it once, above the first arrival. |
 | `arrive: Ann, Bo` | These members come in. The room starts empty. Each comma separates two members, so write `Ann (chair)` and never `Ann, chair`. |
 | `leave: Bo` | These members go out. |
 | `motion M1: WORDING` | A motion. Its label is any one word that the file hasn't used as a label. |
 | `amend A1 to M1: CHANGE` | An amendment to an open motion, or to an open amendment at any depth. |
 | `vote A1: 3 for, 1 against, 1 abstaining` | A vote. `abstaining` may be left out. |
 | `withdraw A1` | The motion or amendment is dropped. |
+| `recuse M1: Ann, Bo` | These members take no part in later votes on an open motion, or on its amendments. It needs a roll. |
+| `threshold M1: two-thirds` | An open motion's own majority, higher or lower than the file's. State it once for a motion. |
 
-A majority is `more than N/D` or `at least N/D`, and then `of votes cast` (for and against) or
-`of members present`. `simple` is more than 1/2 of votes cast, `two-thirds` is at least 2/3 of them,
-and `unanimous` is all of them.
+A majority is `more than N/D` or `at least N/D`, and then `of votes cast` (for and against),
+`of members present` or, with a roll, `of all members`. `simple` is more than 1/2 of votes cast,
+`two-thirds` is at least 2/3 of them, and `unanimous` is all of them. A quorum may be a share
+`of all members` too, and is then the smallest whole number that meets it.
 
 | CHANGE | What an amendment to it rewrites |
 |-|-|
@@ -96,6 +100,48 @@ to their end, the amendment doesn't fit, whatever its kind. Quote the apostrophe
 `replace "members'" with "committee's"`. That goes for a closing single quote as well, as in
 `'The Barns'`. Such a place still counts toward making the words ambiguous.
 
+## The roll, recusals and thresholds
+
+This is examples/bylaws.txt:
+
+    # Riverside Allotment Society, 1 April 2027
+    members: Ann Lee (chair), Bo Okafor, Cy Marsh,
+      | Di Novak, Ed Ruiz, Flo Adeyemi
+    quorum: more than 1/2 of all members
+    majority: simple
+
+    arrive: Ann Lee, Bo Okafor, Cy Marsh, Di Novak, Ed Ruiz (7:45)
+    # Guest: Gil Shaw, from the council
+
+    motion M1: Pay Ed Ruiz £200 for the fence.
+    recuse M1: Ed Ruiz
+    vote M1: 3 for, 1 against
+
+    motion M2: Bylaw 4 is repealed.
+    threshold M2: at least 2/3 of all members
+    vote M2: 3 for, 2 against
+
+The quorum comes to 4. M2 needs 4 of the 6 members and is defeated, so there's one resolution:
+
+    Resolution M1 (line 12: 3 for, 1 against; 4 present, not counting 1 recused)
+      Pay Ed Ruiz £200 for the fence.
+
+With a roll, only those on it can arrive or leave, so guests go in a comment. Anything in round
+brackets is ignored when names are compared. **The roll itself is taken on trust,** so check it:
+`members: Ann Lee, Chair` lists two members, and one too many or too few changes every share of all
+members.
+
+A recused member doesn't count toward the quorum, toward `members present` or toward the most that a
+count may add up to, but still counts among `all members` and for other motions. They needn't be in
+the room, and leaving doesn't end a recusal. In `4 present, not counting 1 recused`, both numbers
+are of people in the room.
+
+A threshold holds for later votes on the motion itself. Its amendments go by the file's majority,
+and the quorum is unchanged. The trace shows both kinds of entry:
+
+    line 11  M1 recused: Ed Ruiz
+    line 15  M2 needs: at least 2/3 of all members
+
 ## Errors
 
 Each error is reported with its line, and reading goes on. A motion that an error could have changed
@@ -105,8 +151,10 @@ is *withheld*: it isn't printed, and the output ends with a line that begins `IN
 |-|-|
 | A carried amendment's words are missing or ambiguous or would cut a possessive, or a count is more than those present | That motion |
 | A motion, amendment, vote or withdrawal is malformed, or its label is unknown, reused or closed | The motions that it names, and all that are open at that line |
-| An arrival or departure is malformed, impossible or run into another malformed entry, or a line can't be recognized | The same, and all that are voted on later |
-| The quorum or the majority is missing, malformed or stated twice | Everything |
+| A recusal or threshold is malformed, doesn't name an open motion or needs a roll that isn't there; it recuses someone who isn't on the roll or is already recused; or it's a motion's second threshold | The same |
+| An arrival or departure is malformed, impossible (as for a name that isn't on the roll) or run into another malformed entry, or a line can't be recognized | The same, and all that are voted on later |
+| The quorum or the majority is missing, malformed or stated twice, or is a share of all members with no roll | Everything |
+| The roll is malformed, late or a second one, or lists a member twice | Everything |
 
 Votes that come after an error in attendance aren't judged, and nor are lines about a motion or an
 amendment that couldn't be read. So mending one error may uncover another.
@@ -114,19 +162,34 @@ amendment that couldn't be read. So mending one error may uncover another.
 ## What's proved and what's tested
 The proofs start from the entries that were read from the file, and end at standard output. They
 cover every call that returns. Reading the file into entries is only tested. So the proofs take it on
-trust that each name is one member, and that the text was split into the words that a reader sees.
+trust that each name is one member, which names are the same member's, and that the text was split
+into the words that a reader sees.
 
 **Votes.** Proved:
 - No motion or amendment is adopted unless the minutes have a vote on its label that meets their own
-  quorum and majority. The number present is the arrivals, less the departures, above that vote.
-- A vote on an open question is judged by its own count and the number in the room. It's rejected
-  exactly when fewer than the quorum are present, and carried exactly when it has the quorum and the
-  majority. Nothing passes that nobody voted for. It isn't judged if an error has put its label or
-  the attendance in doubt, or if it counts more than are present.
-- A vote that's taken with too few in the room changes no wording, and closes no question.
+  quorum and majority. For a motion with a threshold above that vote, it meets the threshold
+  instead of the majority. Without a roll, the number present is the arrivals, less the departures,
+  above that vote. With one, it's the members who are on the roll, in the room and not recused from
+  that motion, each once. This leaves out a withheld motion that has a recusal or a threshold, which
+  is never printed as a resolution.
+- A vote on an open question is judged by its own count and the number in the room who aren't
+  recused from its motion. It's rejected exactly when fewer than the quorum are present, and carried
+  exactly when it has the quorum and the majority, or the threshold if it's on a motion with one.
+  Nothing passes that nobody voted for. It isn't judged if an error has put its label or the
+  attendance in doubt, or if it counts more than are present.
+- A vote that's taken with too few present changes no wording, and closes no question.
 - A question that's lost or withdrawn is closed, with no wording changed and nothing adopted. One
   that's carried adopts no other. The open amendments below a closed question lapse, and no others.
 - A closed question is never reworded, reopened or decided again.
+
+**The roll, recusals and thresholds.** Proved:
+- A roll is used only if it's the only one, is above every arrival and lists each member once. Then
+  nobody else is ever in the room. That every such roll is accepted is only tested.
+- A quorum that's a share of all members is the smallest whole number that meets it.
+- A recusal or a threshold that was read is accepted exactly when it has none of the faults in the
+  table above, and no earlier error has put its label in doubt.
+- One that's accepted changes no earlier vote, no wording, nobody's place in the room, and nothing
+  about any other motion.
 
 **Amendments.** Proved:
 - An amendment is recorded with the parent, the action and the words that its entry gives, under a
@@ -162,15 +225,17 @@ heading, what the traces, the messages and the rest of that notice say, printing
 the other exit codes.
 - Made-up meetings are run through the command, and its traces, report, messages and exit code are
   compared with an independent model (src/made_up.tests). They vary the quorum and the majority, and
-  have abstentions, punctuation, both kinds of apostrophe, possessives, comments and continued lines.
+  have rolls, recusals, thresholds, abstentions, punctuation, both kinds of apostrophe, possessives,
+  comments and continued lines.
 - With one entry garbled, such a meeting has to report that line, print no wrong resolution, and
-  keep those that were adopted above it, unless the entry was a rule. Nor may it print a wrong one
-  when two entries are run together, unless the second becomes part of a wording or a name. Each
-  kind of head is tried after a stray `|`, below each kind of entry.
+  keep those that were adopted above it, unless the entry was a rule or the roll. Nor may it print a
+  wrong one when two entries are run together, unless the second becomes part of a wording or a
+  name. Each kind of head is tried after a stray `|`, below each kind of entry.
 - Lists of names that are typed in many ways have to give the true head count or an error. Every mark
   in Unicode is tried against a word, and every invisible character inside one.
-- Scripts run the built program on 50,000 motions, on amendments nested 100,000 deep, and on a full
-  disk.
+- Scripts run the built program on 50,000 motions, on amendments nested 100,000 deep, on a roll of
+  50,000, and on a full disk.
 
 **Checked at run time,** by stopping the program: indexes and arithmetic that aren't proved safe,
-and that an adopted motion has a vote to show in its heading.
+that an adopted motion has a vote to show in its heading, and that a share of all members is only
+worked out when there's a roll.
