@@ -200,6 +200,13 @@ fn Meeting.enter(edit self, entry: Entry) {
         and not (old @spoiled_labels).has(label))
   }
 
+  // A recusal or a threshold is refused only for a fault of its own, or a label that's in doubt.
+  claim match entry.statement {
+    :recuse(label, names, _) => succeeds == (old self).allows_recusal(label, names)
+    :threshold(label, majority, _) => succeeds == (old self).allows_threshold(label, majority)
+    else => true
+  }
+
   line = entry.line
   match entry.statement {
     :quorum(_) | :majority(_) | :members(_) => {}
@@ -321,10 +328,7 @@ fn count_recused(room: Set<Text>, recused: Set<Text>) -> Size {
 }
 
 fn Meeting.recuse(edit self, label: Str, names: [Text], typed: Str, line: Int) {
-  claim succeeds
-    == ((old self).open_motion(label) is some(motion)
-      and @rules.roll is not none
-      and can_recuse(names, @rules, motion.recused))
+  claim succeeds == (old self).allows_recusal(label, names)
 
   at = @find_open_motion(label)
   if @rules.roll is none { fail Mistake.new_error(roll.needed_by("a recusal")) }
@@ -344,10 +348,7 @@ fn Meeting.recuse(edit self, label: Str, names: [Text], typed: Str, line: Int) {
 }
 
 fn Meeting.set_threshold(edit self, label: Str, majority: Majority, typed: Str, line: Int) {
-  claim succeeds
-    == ((old self).open_motion(label) is some(motion)
-      and motion.threshold is none
-      and (majority.base != :all_members or @rules.roll is not none))
+  claim succeeds == (old self).allows_threshold(label, majority)
 
   at = @find_open_motion(label)
   if majority.base == :all_members and @rules.roll is none {

@@ -171,6 +171,18 @@ spec fn same_terms(before: [Motion], after: [Motion]) -> Bool {
   }
 }
 
+spec fn Meeting.allows_recusal(self, label: Str, names: [Text]) -> Bool {
+  @open_motion(label) is some(motion)
+    and @rules.roll is not none
+    and can_recuse(names, @rules, motion.recused)
+}
+
+spec fn Meeting.allows_threshold(self, label: Str, majority: Majority) -> Bool {
+  @open_motion(label) is some(motion)
+    and motion.threshold is none
+    and (majority.base != :all_members or @rules.roll is not none)
+}
+
 // Whether each name is a different member's, and none of them is recused yet.
 spec fn can_recuse(names: [Text], rules: Rules, recused: Set<Text>) -> Bool {
   every i, name in names {
