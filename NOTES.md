@@ -1,7 +1,11 @@
 # Notes
 
 ## Open questions about the spec
-None.
+- What should become of a vote without objection when too few are present for a majority or a
+  threshold `of all members`, as when 4 of 9 are there and it needs two thirds? The ticket says that
+  such a vote needs no count to carry, but rules 2 and 11 forbid adopting it. For now it's defeated,
+  as "4 for, 0 against" would be, and gets a warning. It could instead stay open, like a vote
+  without a quorum.
 
 ## Rules that must always hold
 1. A vote taken without a quorum in the room adopts nothing, defeats nothing and changes no text.
@@ -22,8 +26,11 @@ None.
     room and not recused from that motion, each once.
 11. A motion with a threshold is adopted only by a vote that meets it and has a quorum.
 12. A valid recusal or threshold never changes an earlier vote, or a vote on another motion.
+13. A vote without objection is never shown with a count that the minutes don't give.
 
 ## Other rules
+- A vote without objection has the support of everyone who is in the room and not recused, and of
+  nobody else. It needs a quorum and its majority, like any other.
 - A vote without a quorum leaves its question open, to be put again when enough are in the room.
 - Members who are present but don't vote count toward the quorum. A count may add up to fewer than
   are present. One that adds up to more is an error, even if there's no quorum.
