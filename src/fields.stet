@@ -1,7 +1,7 @@
 // Reads what follows the colon on each kind of line.
 import unicode
 import ./change { Action, Change }
-import ./voting { Base, Comparison, Majority, Quorum, Share, StatedQuorum, Tally }
+import ./voting { Base, Comparison, Majority, Poll, Quorum, Share, StatedQuorum, Tally }
 import ./words { Word }
 
 pub data SyntaxError { message: Text }
@@ -139,10 +139,16 @@ fn is_whole_name(text: Str) -> Bool {
   depth == 0 and quotes % 2 == 0 and names_someone
 }
 
+pub fn poll(text: Str) -> Poll {
+  if unicode.words(text) is ["without", "objection"] { return :without_objection }
+  :counted(tally(text))
+}
+
 // Reads counts such as "5 for, 2 against, 1 abstaining", in any order.
-pub fn tally(text: Str) -> Tally {
+fn tally(text: Str) -> Tally {
   expected = SyntaxError {
-    message: "expected a count such as \"5 for, 2 against\" or \"5 for, 2 against, 1 abstaining\"",
+    message: "expected a count such as \"5 for, 2 against\" or \"5 for, 2 against, 1 abstaining\", "
+      + "or the words \"without objection\" alone",
   }
 
   var counts = Map<Text, Size>()

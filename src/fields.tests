@@ -96,6 +96,33 @@ test "a count gives for and against once each, in any order" {
   }
 }
 
+test "a vote is a count, or the words without objection with any spacing" {
+  expect poll(" 5 for, 2 against") == :counted(Tally { in_favor: 5, against: 2 })
+  expect poll(each("without objection", "  without \t objection ", "\nwithout\u{a0}\n objection"))
+    == :without_objection
+}
+
+test "any other words are refused, and the message offers both kinds of vote" {
+  text = each(
+    "",
+    "without",
+    "withoutobjection",
+    "Without objection",
+    "without objections",
+    "without objection.",
+    "without objection,",
+    "without, objection",
+    "carried without objection",
+    "without objection # all agreed",
+    "without objection, 1 abstaining",
+    "5 for, 0 against, without objection",
+  )
+  expect poll(text) fails SyntaxError { message: expected_vote }
+}
+
+const expected_vote = `expected a count such as "5 for, 2 against" or `
+  + `"5 for, 2 against, 1 abstaining", or the words "without objection" alone`
+
 test "each kind of amendment is read" {
   (text, action): (Str, Action) = each(
     (`insert "a" before "b"`, :insert_before(split("b"))),

@@ -2,7 +2,7 @@
 import unicode
 import ./change { Change }
 import ./fields { SyntaxError }
-import ./voting { Majority, StatedQuorum, Tally }
+import ./voting { Majority, Poll, StatedQuorum }
 import ./words { Word }
 
 pub table Keyword | form: Str {
@@ -29,7 +29,7 @@ pub type Statement =
   | leave(names: List<Text>)
   | motion(label: Text, wording: List<Word>)
   | amend(label: Text, parent: Text, change: Change)
-  | vote(label: Text, tally: Tally)
+  | vote(label: Text, poll: Poll)
   | withdraw(label: Text)
   | recuse(label: Text, names: List<Text>, typed: Text)
   | threshold(label: Text, majority: Majority, typed: Text)
@@ -223,7 +223,7 @@ fn parse_statement(keyword: Keyword?, head: [Str], body: Str?) -> Statement {
     (:leave, [_], some(text)) => :leave(fields.names(text))
     (:motion, [_, label], some(text)) => :motion(label, fields.motion(text))
     (:amend, [_, label, "to", parent], some(text)) => :amend(label, parent, fields.amendment(text))
-    (:vote, [_, label], some(text)) => :vote(label, fields.tally(text))
+    (:vote, [_, label], some(text)) => :vote(label, fields.poll(text))
     (:withdraw, [_, label], none) => :withdraw(label)
     (:recuse, [_, label], some(text)) => :recuse(label, fields.names(text), single_spaced(text))
     (:threshold, [_, label], some(text)) =>

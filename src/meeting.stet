@@ -7,7 +7,7 @@ import ./motion { Amends, Motion, main_question }
 import ./problem { Problem }
 import ./roll
 import ./stated_rules
-import ./voting { Majority, Rules, Tally, Vote }
+import ./voting { Majority, Poll, Rules, Vote }
 
 pub data Outcome { motions: List<Motion>, problems: List<Problem> }
 
@@ -177,11 +177,11 @@ fn Meeting.enter(edit self, entry: Entry) {
   // Only a vote on a question adopts it, and only while it's known who is in the room.
   claim (old self).adopts_by(@motions, entry.statement)
 
-  // A vote is taken on the question that it names, with its own count.
-  claim before Meeting.vote(_, place, tally, line) {
-    entry.statement is :vote(label, counted)
+  // A vote is taken on the question that it names, just as its entry records it.
+  claim before Meeting.vote(_, place, poll, line) {
+    entry.statement is :vote(label, recorded)
       and (old @places).get(label) == place
-      and tally == counted
+      and poll == recorded
       and line == entry.line
   }
 
@@ -230,7 +230,7 @@ fn Meeting.enter(edit self, entry: Entry) {
       @motions.push(Motion(label, line, wording))
     }
     :amend(label, parent, change) => @amend(label, parent, change, line)
-    :vote(label, tally) => @vote(@find_open(label), tally, line)
+    :vote(label, poll) => @vote(@find_open(label), poll, line)
     :withdraw(label) => {
       place = @find_open(label)
       @motions[place.motion].withdraw(place.question, line)
@@ -288,10 +288,10 @@ fn Meeting.amend(edit self, label: Str, parent: Str, change: Change, line: Int) 
   @places[label] = Place { ..place, question }
 }
 
-fn Meeting.vote(edit self, place: Place, tally: Tally, line: Int) {
+fn Meeting.vote(edit self, place: Place, poll: Poll, line: Int) {
   spec before = (old @motions)[place.motion]
   spec present = present_in(old @room, before.recused)
-  spec counted = Vote { tally, present, recused: (old @room).size - present }
+  spec taken = Vote { poll, present, recused: (old @room).size - present }
 
   // Whatever the count says, it's those in the room who aren't recused that make a quorum.
   claim if present < @rules.quorum {
@@ -299,18 +299,18 @@ fn Meeting.vote(edit self, place: Place, tally: Tally, line: Int) {
   }
 
   // The majority is judged by them too. A count that can't be judged decides nothing.
-  claim if @room_error is none and tally.total() <= present {
-    identical(@motions[place.motion], after_vote(before, place.question, line, counted, old @rules))
+  claim if @room_error is none and not taken.is_overcounted() {
+    identical(@motions[place.motion], after_vote(before, place.question, line, taken, old @rules))
   } else {
     @motions[place.motion].is_withheld and @motions[place.motion].questions == before.questions
   }
 
   edit motion = @motions[place.motion]
   recused = count_recused(@room, motion.recused)
-  vote = Vote { tally, present: @room.size - recused, recused }
+  vote = Vote { poll, present: @room.size - recused, recused }
   if @room_error is some(error_line) {
     motion.withhold(line, error_line)
-  } else if tally.total() > vote.present {
+  } else if poll is :counted(tally) and tally.total() > vote.present {
     message = "the count adds up to {tally.total()}, with only {vote.attendance()}"
     @problems.push(Problem { line, message })
     motion.withhold(line, error_line: line)

@@ -296,6 +296,43 @@ test "a recusal leaves an earlier vote alone, and holds for one who arrives late
     carry_m,
   ])
   expect outcome.adopted() == ["Buy a barn."] and outcome.problems.is_empty()
-  expect outcome.motions[0].history.last()?.kind
-    == :voted(Vote { tally: Tally { in_favor: 2, against: 0 }, present: 3, recused: 2 }, :carried)
+  expect outcome.motions[0].history.last()?.kind == :voted(
+    Vote { poll: :counted(voting.Tally { in_favor: 2, against: 0 }), present: 3, recused: 2 },
+    :carried,
+  )
+}
+
+const agree_a = "vote A: without objection"
+const agree_m = "vote M: without objection"
+
+test "a vote without objection needs a quorum, to which the recused don't count" {
+  (too_few, attendance) =
+    each(("leave: Cy, Ed", "2 present"), ("recuse M: Cy, Ed", "2 present, not counting 2 recused"))
+  outcome = held_with_roll([to_barn, too_few, agree_a, agree_m, "arrive: Di", agree_m])
+  expect outcome.adopted() == ["Buy a shed."]
+  expect outcome.told() == [
+    "6 warning: A lapsed: M was adopted without it at line 11",
+    "8 warning: the vote on A is rejected: {attendance}, and the quorum is 3",
+    "9 warning: the vote on M is rejected: {attendance}, and the quorum is 3",
+  ]
+}
+
+test "a vote without objection meets any share of the votes cast or of those present" {
+  share = each("unanimous", "at least 1/1 of members present")
+  outcome = held_with_roll(["recuse M: Ed", "threshold M: {share}", agree_m])
+  expect outcome.adopted() == ["Buy a shed."] and outcome.problems.is_empty()
+}
+
+test "a vote without objection meets a share of all members only if enough take part" {
+  (above, status): (Str, motion.Status) =
+    each(("", :adopted), ("leave: Ed", :defeated), ("recuse M: Ed", :defeated))
+  outcome = held_with_roll(["threshold M: at least 4/5 of all members", above, agree_m])
+  expect outcome.motions[0].main().status == status and outcome.error_lines().is_empty()
+}
+
+test "a vote without objection isn't trusted where a count wouldn't be" {
+  misfit = "amend A to M: strike \"hut\"\n{agree_a}"
+  (above, line): (Str, Int) = each(("leave: Di", 5), (agree_m, 6), (misfit, 5))
+  outcome = held([above, agree_m])
+  expect outcome.adopted().is_empty() and outcome.error_lines() == [line]
 }

@@ -37,12 +37,12 @@ spec fn carries(
   majority: Majority,
   rules: Rules,
 ) -> Bool {
-  statement is :vote(named, tally)
+  statement is :vote(named, poll)
     and named == label
     and Size.of(present) is some(in_room)
     and in_room >= rules.quorum
-    and in_room >= tally.total()
-    and majority.is_reached_by(Vote { tally, present: in_room }, rules.roll)
+    and not Vote { poll, present: in_room }.is_overcounted()
+    and majority.is_reached_by(Vote { poll, present: in_room }, rules.roll)
 }
 
 // With a roll, whether the last arrival or departure that names the member is an arrival.

@@ -9,9 +9,9 @@ const rules = Rules {
   },
 }
 
-const yes = Vote { tally: Tally { in_favor: 3, against: 0 }, present: 3 }
-const no = Vote { tally: Tally { in_favor: 0, against: 3 }, present: 3 }
-const too_few = Vote { tally: Tally { in_favor: 2, against: 0 }, present: 2 }
+const yes = Vote { poll: :counted(Tally { in_favor: 3, against: 0 }), present: 3 }
+const no = Vote { poll: :counted(Tally { in_favor: 0, against: 3 }), present: 3 }
+const too_few = Vote { poll: :counted(Tally { in_favor: 2, against: 0 }), present: 2 }
 
 fn shed() -> Motion { Motion("M", 1, split("Buy a shed.")) }
 

@@ -61,7 +61,7 @@ fn resolution(motion: Motion) -> Resolution? {
 }
 
 pub fn describe_vote(vote: Vote) -> Text {
-  tally = vote.tally
+  :counted(tally) = vote.poll else return "without objection; {vote.attendance()}"
   abstaining = if tally.abstaining > 0 { ", {tally.abstaining} abstaining" } else { "" }
   "{tally.in_favor} for, {tally.against} against{abstaining}; {vote.attendance()}"
 }

@@ -26,9 +26,24 @@ pub fn Tally.total(self) -> Int {
   @in_favor + @against + @abstaining
 }
 
-// A count, with the members who were in the room when it was taken. Those who were recused aren't
+// What the minutes record of a vote. Without objection, everyone taking part agreed.
+pub type Poll = counted(Tally) | without_objection
+
+// A poll, with the members who were in the room when it was taken. Those who were recused aren't
 // among the present.
-pub data Vote { tally: Tally, present: Size, recused: Size = 0 }
+pub data Vote { poll: Poll, present: Size, recused: Size = 0 }
+
+pub spec fn Vote.in_favor(self) -> Int {
+  if @poll is :counted(tally) { tally.in_favor } else { @present }
+}
+
+pub spec fn Vote.against(self) -> Int {
+  if @poll is :counted(tally) { tally.against } else { 0 }
+}
+
+pub spec fn Vote.is_overcounted(self) -> Bool {
+  @poll is :counted(tally) and tally.total() > @present
+}
 
 pub fn Vote.attendance(self) -> Text {
   if @recused == 0 {
@@ -48,9 +63,9 @@ pub spec fn Share.is_met_by(self, part: Int, whole: Int) -> Bool {
 }
 
 pub spec fn Majority.is_reached_by(self, vote: Vote, roll: Roll?) -> Bool {
-  in_favor = vote.tally.in_favor
+  in_favor = vote.in_favor()
   match @base {
-    :votes_cast => @share.is_met_by(in_favor, in_favor + vote.tally.against)
+    :votes_cast => @share.is_met_by(in_favor, in_favor + vote.against())
     :members_present => @share.is_met_by(in_favor, vote.present)
     :all_members => roll is some(members) and @share.is_met_by(in_favor, members.size)
   }
@@ -63,18 +78,24 @@ pub fn Rules.judge(self, vote: Vote, threshold: Majority? = none) -> Verdict {
     == (vote.present >= @quorum and (threshold else @majority).is_reached_by(vote, @roll))
 
   // Whatever the file asks for, nothing passes that nobody voted for.
-  claim if result == :carried { vote.tally.in_favor > 0 }
+  claim if result == :carried { vote.in_favor() > 0 }
 
   if vote.present < @quorum { return :no_quorum }
 
+  // Those who are absent or recused haven't agreed, so a share of all members may still be missed.
+  (in_favor, against): (Size, Size) = match vote.poll {
+    :counted(tally) => (tally.in_favor, tally.against)
+    :without_objection => (vote.present, 0)
+  }
+
   majority = threshold else @majority
   whole = match majority.base {
-    :votes_cast => vote.tally.in_favor + vote.tally.against
+    :votes_cast => in_favor + against
     :members_present => vote.present
     :all_members => @roll?.size else panic("a share of all members is refused without a roll")
   }
 
-  if vote.tally.in_favor >= majority.share.fewest_of(whole) { :carried } else { :lost }
+  if in_favor >= majority.share.fewest_of(whole) { :carried } else { :lost }
 }
 
 // Returns the smallest number that's this share of the whole.
@@ -92,7 +113,7 @@ pub proof fn the_larger_side_wins(rules: Rules, vote: Vote, threshold: Majority?
   spec majority = threshold else rules.majority
   spec share = majority.share
 
-  require vote.tally.total() <= vote.present
+  require not vote.is_overcounted()
   require if majority.base == :all_members {
     rules.roll is some(members) and vote.present <= members.size
   }
@@ -100,5 +121,5 @@ pub proof fn the_larger_side_wins(rules: Rules, vote: Vote, threshold: Majority?
   require share.numerator * 2 > share.denominator
     or (share.numerator * 2 == share.denominator and share.comparison == :more_than)
 
-  claim if rules.judge(vote, threshold) == :carried { vote.tally.in_favor > vote.tally.against }
+  claim if rules.judge(vote, threshold) == :carried { vote.in_favor() > vote.against() }
 }

@@ -7,7 +7,7 @@ const two_thirds = Majority {
 }
 
 fn verdict(majority: Majority, in_favor: Size, against: Size, present: Size) -> Verdict {
-  Rules { quorum: 5, majority }.judge(Vote { tally: Tally { in_favor, against }, present })
+  Rules { quorum: 5, majority }.judge(Vote { poll: :counted(Tally { in_favor, against }), present })
 }
 
 test "the quorum counts those present, whether or not they vote" {
