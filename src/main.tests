@@ -502,6 +502,37 @@ test "without objection is ordinary wording in a motion or in quotes" with scena
   expect_run("in", minutes, CommandResult { stdout }, top: "")
 }
 
+test "too few for a share of all members can't carry anything without objection" with scenarios {
+  minutes = """
+    quorum: 3
+    majority: at least 2/3 of all members
+    members: Ann, Bo, Cy, Di, Ed, Flo
+    arrive: Ann, Bo, Cy, Ed
+    motion M1: Pay Ed.
+    recuse M1: Ed
+    threshold M1: simple
+    amend A1 to M1: insert "double" after "Ed"
+    vote A1: without objection
+    vote M1: without objection
+    """
+  stdout = """
+    Trace of M1 (adopted)
+      line  5  M1 moved: Pay Ed.
+      line  6  M1 recused: Ed
+      line  7  M1 needs: simple
+      line  8  A1 moved to amend M1: insert "double" after "Ed"
+      line  9  A1 defeated (without objection; 3 present, not counting 1 recused)
+      line 10  M1 carried (without objection; 3 present, not counting 1 recused)
+
+    Resolution M1 (line 10: without objection; 3 present, not counting 1 recused)
+      Pay Ed.
+
+    """
+  stderr = "in:9: warning: A1 is defeated, though unopposed: "
+    + "3 present, not counting 1 recused, and it needs more of all members\n"
+  expect_run("--trace in", minutes, CommandResult { stdout, stderr }, top: "")
+}
+
 const expected_vote = `expected a count such as "5 for, 2 against" or `
   + `"5 for, 2 against, 1 abstaining", or the words "without objection" alone`
 

@@ -336,3 +336,8 @@ test "a vote without objection isn't trusted where a count wouldn't be" {
   outcome = held([above, agree_m])
   expect outcome.adopted().is_empty() and outcome.error_lines() == [line]
 }
+
+test "a defeat without objection gets no warning if an error has put its majority in doubt" {
+  thresholds = "threshold M: at least 1/1 of all members\nthreshold M: simple"
+  expect held_with_roll([thresholds, agree_m]).told() == ["7 error: M already has a threshold"]
+}

@@ -38,6 +38,13 @@ pub fn in_history(motion: Motion, rules: Rules) -> List<Problem> {
         reason = "{vote.attendance()}, and the quorum is {rules.quorum}"
         problems.push(warning(event.line, "the vote on {question.label} is rejected: {reason}"))
       }
+      // The clerk probably took this as passed, and no count shows why it wasn't.
+      :voted(vote, :lost) if vote.poll is :without_objection and earlier_error is none => {
+        reason = "{vote.attendance()}, and it needs more of all members"
+        problems.push(
+          warning(event.line, "{question.label} is defeated, though unopposed: {reason}")
+        )
+      }
       :undecided => problems.push(warning(question.line, "{question.label} was never decided"))
       :lapsed => {
         parent = motion.parent_of(event.question)
