@@ -405,8 +405,10 @@ fn Model.vote(edit self, id: Int, edit rng: random.Rng) {
     ""
   }
 
+  // Without objection, everyone taking part agrees.
+  is_unopposed = rng.below(6) == 0
   var in_favor = 0, against = 0, abstaining = 0
-  dissent = 1 + rng.below(5)
+  dissent = if is_unopposed { 0 } else { 1 + rng.below(5) }
   for _ in 0..present {
     if rng.below(8) >= dissent {
       in_favor += 1
@@ -420,11 +422,12 @@ fn Model.vote(edit self, id: Int, edit rng: random.Rng) {
     }
   }
 
-  is_overcounted = rng.below(80) == 0
+  is_overcounted = not is_unopposed and rng.below(80) == 0
   if is_overcounted { abstaining = present + 1 - in_favor - against }
 
   var counts: List<Text> = ["{in_favor} for", "{against} against"]
   if abstaining > 0 { counts.push("{abstaining} abstaining") }
+  if is_unopposed { counts = ["without objection"] }
   shown = "{counts.join(", ")}; {present} present{aside}"
   rng.shuffle(edit counts)
   line = @write("vote Q{id}: {counts.join(", ")}", edit rng)
@@ -441,6 +444,11 @@ fn Model.vote(edit self, id: Int, edit rng: random.Rng) {
     @carry(id, line)
   } else {
     @tell(id, line, "defeated ({shown})")
+    if is_unopposed and not @is_withheld(id) {
+      reason = "{present} present{aside}, and it needs more of all members"
+      @complain(line, "warning: Q{id} is defeated, though unopposed: {reason}")
+    }
+
     @close(id, line, :defeated)
   }
 }

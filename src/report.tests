@@ -155,6 +155,9 @@ test "the made-up meetings reach every kind of warning and step" {
     " recused, and the quorum",
     " recused)",
     " needs: ",
+    "carried (without objection",
+    "no quorum (without objection",
+    "though unopposed",
     "adopted without it",
     "has no effect",
     "changed: ... ",
