@@ -61,6 +61,9 @@ fn resolution(motion: Motion) -> Resolution? {
 }
 
 pub fn describe_vote(vote: Vote) -> Text {
+  // No count is made up for a vote that had none.
+  claim if vote.poll is :without_objection { result == "without objection; {vote.attendance()}" }
+
   :counted(tally) = vote.poll else return "without objection; {vote.attendance()}"
   abstaining = if tally.abstaining > 0 { ", {tally.abstaining} abstaining" } else { "" }
   "{tally.in_favor} for, {tally.against} against{abstaining}; {vote.attendance()}"

@@ -123,3 +123,19 @@ pub proof fn the_larger_side_wins(rules: Rules, vote: Vote, threshold: Majority?
 
   claim if rules.judge(vote, threshold) == :carried { vote.in_favor() > vote.against() }
 }
+
+// With a quorum, a vote without objection can only fail for want of the members who take no part.
+pub proof fn only_absence_defeats_agreement(rules: Rules, vote: Vote, threshold: Majority?) {
+  spec majority = threshold else rules.majority
+  spec share = majority.share
+
+  require vote.poll is :without_objection and vote.present >= rules.quorum
+
+  // The minutes can't ask for "more than 1/1", or for a share of all members without a roll.
+  require majority.base != :all_members or rules.roll is not none
+  require share.comparison == :at_least or share.numerator < share.denominator
+
+  claim (rules.judge(vote, threshold) == :carried)
+    == (majority.base != :all_members
+      or (rules.roll is some(members) and share.is_met_by(vote.present, members.size)))
+}
