@@ -84,6 +84,9 @@ pub fn hold(entries: [Entry]) -> Outcome {
       and are_carried(result.motions, entries, entries.size, rules)
   }
 
+  // No count is made up: each vote that a heading or a trace can show is as its line gives it.
+  claim every motion in result.motions { has_given_polls(motion, entries) }
+
   // A malformed line is reported, and so is a carried amendment that doesn't fit.
   claim reports_malformed(result.problems, entries)
   claim every motion in result.motions { reports_unapplied(result.problems, motion) }
@@ -119,6 +122,7 @@ pub fn hold(entries: [Entry]) -> Outcome {
     invariant are_carried(meeting.motions, entries, at, rules)
     invariant reports_malformed(meeting.problems, entries[..at])
     invariant has_each_motion(meeting.motions, entries[..at])
+    invariant every motion in meeting.motions { has_given_polls(motion, entries) }
 
     spec before = meeting
     meeting.play(entry)
@@ -131,6 +135,7 @@ pub fn hold(entries: [Entry]) -> Outcome {
   var motions = take meeting.motions
   for edit motion in motions {
     invariant reports_malformed(problems, entries)
+    invariant every each in motions { has_given_polls(each, entries) }
 
     // A motion that's withheld for its own amendment only gets its error in this loop.
     invariant every each in motions { is_explained(each, problems) }
@@ -148,6 +153,7 @@ fn Meeting.play(edit self, entry: Entry) {
   claim (old self).adopts_by(@motions, entry.statement)
   claim if entry.statement is :malformed(_) { problem.has_error_at(@problems, entry.line) }
   claim has_each_motion(@motions, [entry])
+  claim adds_given_poll(old @motions, @motions, entry)
 
   @enter(entry) catch mistake { @recover(entry, mistake) }
 }
@@ -186,6 +192,7 @@ fn Meeting.enter(edit self, entry: Entry) {
   }
 
   claim if succeeds and entry.statement is :vote(_, _) { Meeting.vote called }
+  claim adds_given_poll(old @motions, @motions, entry)
 
   // A label is never given a second meaning.
   claim if succeeds and entry.statement is :motion(label, _) | :amend(label, _, _) {
@@ -394,6 +401,7 @@ fn Meeting.recover(edit self, entry: Entry, mistake: Mistake) {
   proved require mistake is :new_error(_) or has_error(@problems)
   claim every i, was in old @motions { @motions[i].questions == was.questions }
   claim (old self).moves_terms(self, entry.statement)
+  claim adds_given_poll(old @motions, @motions, entry)
 
   // The only new motion is the entry's own, as it was moved.
   claim if entry.statement is :motion(label, wording) {

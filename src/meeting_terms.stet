@@ -257,6 +257,32 @@ spec fn Meeting.adopts_by(self, after: [Motion], statement: Statement) -> Bool {
   }
 }
 
+// Whether the entry is a vote on this line, with just this count or without objection.
+spec fn gives_poll(entry: Entry, line: Int, poll: Poll) -> Bool {
+  entry.line == line and entry.statement is :vote(_, given) and given == poll
+}
+
+// Whether each vote in a history is as one of the entries gives it.
+spec fn has_given_polls(motion: Motion, entries: [Entry]) -> Bool {
+  every event in motion.history {
+    if event.kind is :voted(vote, _) {
+      any entry in entries { gives_poll(entry, event.line, vote.poll) }
+    }
+  }
+}
+
+// Whether each vote in a history was there before, or is the one that the entry gives.
+spec fn adds_given_poll(before: [Motion], after: [Motion], entry: Entry) -> Bool {
+  every m, each in after {
+    every i, event in each.history {
+      if event.kind is :voted(vote, _) {
+        (before.get(m) is some(was) and was.history.get(i) == event)
+          or gives_poll(entry, event.line, vote.poll)
+      }
+    }
+  }
+}
+
 // Whether each motion that was read is there, by its label and its line.
 spec fn has_each_motion(motions: [Motion], entries: [Entry]) -> Bool {
   every entry in entries {

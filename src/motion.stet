@@ -2,7 +2,7 @@
 part motion_terms
 
 import ./change { Action, Change, Misfit, Span }
-import ./voting { Majority, Rules, Verdict, Vote }
+import ./voting { Majority, Poll, Rules, Verdict, Vote }
 import ./words { Word }
 
 // A question is anything that can be voted on: the motion, or an amendment at any depth.
@@ -101,6 +101,7 @@ pub fn Motion.new(label: Str, line: Int, wording: [Word]) -> Motion {
   claim result.questions.size == 1 and not result.is_withheld
   claim result.main().is_moved(label, line, wording) and result.main().amends is none
   claim result.recused.is_empty() and result.threshold is none
+  claim adds_no_vote([], result.history)
 
   Motion {
     questions: [Question { label, line, wording }],
@@ -125,7 +126,7 @@ pub fn Motion.amend(edit self, parent: Size, label: Str, line: Int, change: Chan
   require @is_open(parent)
   claim same_wording(old @questions, @questions) and adopts_nothing(old @questions, @questions)
   claim every i, was in old @questions { @questions[i].status == was.status }
-  claim @is_withheld == old @is_withheld
+  claim @is_withheld == old @is_withheld and adds_no_vote(old @history, @history)
 
   // There's one new question, with the parent, the action and the wording that were given.
   claim result == (old @questions).size and @questions.size == result + 1
@@ -174,6 +175,9 @@ pub fn Motion.vote(edit self, question: Size, line: Int, vote: Vote, rules: Rule
     }
   }
 
+  // The history gains no vote but this one.
+  claim adds_only_vote(old @history, @history, line, vote.poll)
+
   // No other vote withholds the motion.
   claim @is_withheld == (old @is_withheld or @questions[question].status == :unapplied)
 
@@ -197,7 +201,7 @@ pub fn Motion.withdraw(edit self, question: Size, line: Int) {
   require @is_open(question)
   claim same_wording(old @questions, @questions) and adopts_nothing(old @questions, @questions)
   claim closes_one(old @questions, @questions, question, :withdrawn)
-  claim @is_withheld == old @is_withheld
+  claim @is_withheld == old @is_withheld and adds_no_vote(old @history, @history)
 
   @history.push(Event { line, question, kind: :withdrawn })
   @close(question, line, :withdrawn)
@@ -221,7 +225,7 @@ pub fn Motion.set_threshold(edit self, line: Int, majority: Majority, typed: Str
 }
 
 pub fn Motion.withhold(edit self, line: Int, error_line: Int) {
-  claim @is_withheld and @questions == old @questions
+  claim @is_withheld and @questions == old @questions and adds_no_vote(old @history, @history)
 
   if @is_withheld { return }
 
@@ -232,7 +236,7 @@ pub fn Motion.withhold(edit self, line: Int, error_line: Int) {
 // Closes the motion if it's still open when the minutes end.
 pub fn Motion.adjourn(edit self, line: Int) {
   claim same_wording(old @questions, @questions) and adopts_nothing(old @questions, @questions)
-  claim @is_withheld == old @is_withheld
+  claim @is_withheld == old @is_withheld and adds_no_vote(old @history, @history)
   claim if not (old self).is_open(main_question) { self == old self }
 
   if @is_withheld or not @is_open(main_question) { return }
@@ -281,6 +285,7 @@ fn Motion.close(edit self, question: Size, line: Int, status: Status) {
   claim @questions.size == (old @questions).size and same_wording(old @questions, @questions)
   claim closes_one(old @questions, @questions, question, status)
   claim if status != :adopted { adopts_nothing(old @questions, @questions) }
+  claim adds_no_vote(old @history, @history)
 
   @questions[question].status = status
   var closed: List<Size> = [question]

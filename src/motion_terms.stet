@@ -34,6 +34,20 @@ spec fn has_misfit(history: [Event], question: Int) -> Bool {
   any event in history { event.question == question and event.kind is :misfit(_) }
 }
 
+pub spec fn adds_no_vote(before: [Event], after: [Event]) -> Bool {
+  every i, event in after {
+    if event.kind is :voted(_, _) { before.get(i) == event }
+  }
+}
+
+pub spec fn adds_only_vote(before: [Event], after: [Event], line: Int, poll: Poll) -> Bool {
+  every i, event in after {
+    if event.kind is :voted(vote, _) {
+      before.get(i) == event or (event.line == line and vote.poll == poll)
+    }
+  }
+}
+
 // Whether this is an open question, just as it was moved.
 pub spec fn Question.is_moved(self, label: Str, line: Int, wording: [Word]) -> Bool {
   @status == :open and @label == label and @line == line and @wording == wording
