@@ -122,7 +122,6 @@ pub fn hold(entries: [Entry]) -> Outcome {
     invariant are_carried(meeting.motions, entries, at, rules)
     invariant reports_malformed(meeting.problems, entries[..at])
     invariant has_each_motion(meeting.motions, entries[..at])
-    invariant every motion in meeting.motions { has_given_polls(motion, entries) }
 
     spec before = meeting
     meeting.play(entry)
@@ -135,7 +134,6 @@ pub fn hold(entries: [Entry]) -> Outcome {
   var motions = take meeting.motions
   for edit motion in motions {
     invariant reports_malformed(problems, entries)
-    invariant every each in motions { has_given_polls(each, entries) }
 
     // A motion that's withheld for its own amendment only gets its error in this loop.
     invariant every each in motions { is_explained(each, problems) }

@@ -309,7 +309,6 @@ fn Motion.close(edit self, question: Size, line: Int, status: Status) {
     }
 
     for at, inner in copy @questions[parent].amendments {
-      invariant is_tree(@questions) and lapses_are_due(@questions)
       invariant lapses_left(@questions, closed + [parent])
 
       // The misfit was recorded above, so no carried amendment is left without its report.
