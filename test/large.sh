@@ -29,6 +29,12 @@ nested() {
   "$PROGRAM" - > out
 test "$(tail -n 1 out)" = '  Buy w100000.'
 
+# The same, with each one carried without objection.
+{ nested; awk 'BEGIN { for (i = 100000; i >= 0; i--) print "vote A" i ": without objection" }'; } |
+  "$PROGRAM" --trace - > out
+test "$(grep -c ' carried (without objection; 2 present)$' out)" = 100001
+test "$(tail -n 1 out)" = '  Buy w100000.'
+
 # The same, but they all lapse.
 { nested; echo 'vote A0: 2 for, 0 against'; } | "$PROGRAM" - > out 2> err
 test "$(tail -n 1 out)" = '  Buy w0.'
