@@ -29,8 +29,10 @@
 13. A vote without objection is never shown with a count that the minutes don't give.
 
 ## Other rules
-- A vote without objection has the support of everyone who is in the room and not recused, and of
-  nobody else. It needs a quorum and its majority, like any other.
+- A defeat without objection gets no warning if its motion is already withheld.
+- A count with a faulty number, as in `five for, 2 against`, gets the message about numbers.
+  A vote with a faulty head, such as one with no colon, gets the message about its form. Neither
+  offers `without objection`.
 - A vote without a quorum leaves its question open, to be put again when enough are in the room.
 - Members who are present but don't vote count toward the quorum. A count may add up to fewer than
   are present. One that adds up to more is an error, even if there's no quorum.

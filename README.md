@@ -73,6 +73,7 @@ which has no colon.
 | `motion M1: WORDING` | A motion. Its label is any one word that the file hasn't used as a label. |
 | `amend A1 to M1: CHANGE` | An amendment to an open motion, or to an open amendment at any depth. |
 | `vote A1: 3 for, 1 against, 1 abstaining` | A vote. `abstaining` may be left out. |
+| `vote A1: without objection` | A vote with no count, in which everyone taking part agreed. |
 | `withdraw A1` | The motion or amendment is dropped. |
 | `recuse M1: Ann, Bo` | These members take no part in later votes on an open motion, or on its amendments. It needs a roll. |
 | `threshold M1: two-thirds` | An open motion's own majority, higher or lower than the file's. State it once for a motion. |
@@ -142,6 +143,27 @@ and the quorum is unchanged. The trace shows both kinds of entry:
     line 11  M1 recused: Ed Ruiz
     line 15  M2 needs: at least 2/3 of all members
 
+## Business that passes without objection
+
+If the chair asks for objections and there are none, write that in place of a count, for a motion or
+for an amendment at any depth:
+
+    motion M1: The minutes of 1 December are approved.
+    vote M1: without objection
+
+Headings and traces show the two words where the count would be:
+
+    Resolution M1 (line 7: without objection; 5 present)
+      line 7  M1 carried (without objection; 5 present)
+
+They're in lower case, and stand alone. `without objection, 1 abstaining`, `no objection` and
+`carried` are malformed votes.
+
+Such a vote still needs a quorum. It has the support of all who are present and not recused, which
+meets any share of the votes cast or of members present. But those who are absent or recused haven't
+agreed, so **it can fall short of a share `of all members`.** The question is then defeated, with a
+warning.
+
 ## Errors
 
 Each error is reported with its line, and reading goes on. A motion that an error could have changed
@@ -172,11 +194,16 @@ into the words that a reader sees.
   above that vote. With one, it's the members who are on the roll, in the room and not recused from
   that motion, each once. This leaves out a withheld motion that has a recusal or a threshold, which
   is never printed as a resolution.
-- A vote on an open question is judged by its own count and the number in the room who aren't
-  recused from its motion. It's rejected exactly when fewer than the quorum are present, and carried
-  exactly when it has the quorum and the majority, or the threshold if it's on a motion with one.
-  Nothing passes that nobody voted for. It isn't judged if an error has put its label or the
+- A vote on an open question is judged by its own count, if any, and the number in the room who
+  aren't recused from its motion. It's rejected exactly when fewer than the quorum are present, and
+  carried exactly when it has the quorum and the majority, or the threshold if it's on a motion with
+  one. Nothing passes that nobody voted for. It isn't judged if an error has put its label or the
   attendance in doubt, or if it counts more than are present.
+- A vote without objection is judged as if all who are present were in favor. With a quorum it's
+  carried, unless they're too few for a share of all members that it needs.
+- No count is made up. Each vote that's recorded has the count that its line gives, or none if the
+  line says `without objection`. A resolution's heading then has those words and the attendance in
+  its place. That a trace shows the same is only tested.
 - A vote that's taken with too few present changes no wording, and closes no question.
 - A question that's lost or withdrawn is closed, with no wording changed and nothing adopted. One
   that's carried adopts no other. The open amendments below a closed question lapse, and no others.
@@ -220,13 +247,13 @@ into the words that a reader sees.
 - Once the file is read, the exit code is 0 only if it has no errors and the report was written.
 
 **Only tested:** reading the markup, splitting text into words, telling names apart, that every
-entry is played and in order, the rest of error recovery, the line and count in a resolution's
-heading, what the traces, the messages and the rest of that notice say, printing the messages, and
-the other exit codes.
+entry is played and in order, the rest of error recovery, which line a resolution's heading
+names and how it words a count, what the traces, the messages and the rest of that notice say,
+printing the messages, and the other exit codes.
 - Made-up meetings are run through the command, and its traces, report, messages and exit code are
   compared with an independent model (src/made_up.tests). They vary the quorum and the majority, and
-  have rolls, recusals, thresholds, abstentions, punctuation, both kinds of apostrophe, possessives,
-  comments and continued lines.
+  have rolls, recusals, thresholds, abstentions, votes without objection, punctuation, both kinds of
+  apostrophe, possessives, comments and continued lines.
 - With one entry garbled, such a meeting has to report that line, print no wrong resolution, and
   keep those that were adopted above it, unless the entry was a rule or the roll. Nor may it print a
   wrong one when two entries are run together, unless the second becomes part of a wording or a
