@@ -140,7 +140,11 @@ fn is_whole_name(text: Str) -> Bool {
 }
 
 pub fn poll(text: Str) -> Poll {
-  if unicode.words(text) is ["without", "objection"] { return :without_objection }
+  // A count has a comma, so it isn't split into words twice.
+  if not text.has(',') and unicode.words(text) is ["without", "objection"] {
+    return :without_objection
+  }
+
   :counted(tally(text))
 }
 
