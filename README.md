@@ -183,27 +183,29 @@ amendment that couldn't be read. So mending one error may uncover another.
 
 ## What's proved and what's tested
 The proofs start from the entries that were read from the file, and end at standard output. They
-cover every call that returns. Reading the file into entries is only tested. So the proofs take it on
-trust that each name is one member, which names are the same member's, and that the text was split
-into the words that a reader sees.
+don't rule out a crash. The rules below share three gaps, which are only tested:
+- **Reading.** The proofs take it on trust that each line was read rightly, that each name is one
+  member, which names are the same member's, and how the text was split into words. They count a
+  mark of punctuation as a word.
+- **Order.** Most rules say what one entry does. It isn't proved that every entry takes effect, in
+  the order of the file.
+- **False alarms.** It isn't proved that sound minutes get no error, or that an error withholds no
+  more than the table above says.
 
 **Votes.** Proved:
-- No motion or amendment is adopted unless the minutes have a vote on its label that meets their own
-  quorum and majority. For a motion with a threshold above that vote, it meets the threshold
-  instead of the majority. Without a roll, the number present is the arrivals, less the departures,
-  above that vote. With one, it's the members who are on the roll, in the room and not recused from
-  that motion, each once. This leaves out a withheld motion that has a recusal or a threshold, which
-  is never printed as a resolution.
-- A vote on an open question is judged by its own count, if any, and the number in the room who
-  aren't recused from its motion. It's rejected exactly when fewer than the quorum are present, and
-  carried exactly when it has the quorum and the majority, or the threshold if it's on a motion with
-  one. Nothing passes that nobody voted for. It isn't judged if an error has put its label or the
-  attendance in doubt, or if it counts more than are present.
+- Every resolution, and every amendment adopted in it, has a vote in the minutes that meets the
+  quorum and the majority. Once a motion has a threshold, it needs that in place of the majority.
+- Without a roll, that vote is judged by the arrivals above it, less the departures. With one, it's
+  judged by the members who are on the roll, in the room and not recused from that motion, each once.
+- A vote on an open motion or amendment is rejected exactly when fewer than the quorum are present.
+  It's carried exactly when it has the quorum and the majority that it needs. But it isn't judged at
+  all if it counts more than are present, or an error has put its label or the attendance in doubt.
+- Nothing passes that nobody voted for.
 - A vote without objection is judged as if all who are present were in favor. With a quorum it's
   carried, unless they're too few for a share of all members that it needs.
-- No count is made up. Each vote that's recorded has the count that its line gives, or none if the
-  line says `without objection`. A resolution's heading then has those words and the attendance in
-  its place. That a trace shows the same is only tested.
+- Each vote keeps the count that its line gives, or none if the line says `without objection`. A
+  resolution's heading then has those two words. The numbers that headings and traces print,
+  including the number present, are only tested.
 - A vote that's taken with too few present changes no wording, and closes no question.
 - A question that's lost or withdrawn is closed, with no wording changed and nothing adopted. One
   that's carried adopts no other. The open amendments below a closed question lapse, and no others.
@@ -211,7 +213,7 @@ into the words that a reader sees.
 
 **The roll, recusals and thresholds.** Proved:
 - A roll is used only if it's the only one, is above every arrival and lists each member once. Then
-  nobody else is ever in the room. That every such roll is accepted is only tested.
+  nobody else is ever in the room.
 - A quorum that's a share of all members is the smallest whole number that meets it.
 - A recusal or a threshold that was read is accepted exactly when it has none of the faults in the
   table above, and no earlier error has put its label in doubt.
@@ -221,19 +223,19 @@ into the words that a reader sees.
 **Amendments.** Proved:
 - An amendment is recorded with the parent, the action and the words that its entry gives, under a
   label that hasn't been used. Moving it changes no wording and adopts nothing.
-- A change is made exactly when the words that it names appear once, with either kind of apostrophe
-  (unless they end inside a possessive, or it would strike every word), and it leaves all other
-  words as they were. Which places are inside a possessive is only tested.
-- Swapping `'` and `’` in the words that were read never changes where an amendment's words are
-  found, or whether they can be amended there.
+- A change is made exactly when the words that it names appear once, unless it would cut a
+  possessive or leave nothing at all, not even a full stop. All other words stay as they were. Which
+  places would cut a possessive is only tested.
+- Swapping a word for one that matches it never changes where an amendment lands, or whether it
+  fits. That `'` matches `’`, and that words must otherwise be the same, is only tested.
 - A carried amendment rewrites its parent as it stands at that vote, and no other wording. If it
   doesn't fit, no wording changes, the motion is withheld, and there's an error for its line.
 
 **Errors.** Proved:
 - Every entry that was found to be malformed gets an error for its line.
-- Recovering from an entry that can't be played changes no question, and withholds every motion
-  that's open or that it names. After an error in attendance, each motion that's voted on is
-  withheld. Which labels an entry names, and whether it could be about attendance, is only tested.
+- An entry that's refused changes no wording and decides nothing. It withholds every motion that's
+  open or that it names. After an error in attendance, each motion that's voted on is withheld.
+  Which labels an entry names, and whether it could be about attendance, is only tested.
 - No well-formed motion goes missing, unless an error withholds everything. That a withheld one is
   named in the notice is only tested.
 - A withheld motion stays withheld, and none is withheld unless there's an error.
@@ -246,10 +248,9 @@ into the words that a reader sees.
   unless to say that none were adopted.
 - Once the file is read, the exit code is 0 only if it has no errors and the report was written.
 
-**Only tested:** reading the markup, splitting text into words, telling names apart, that every
-entry is played and in order, the rest of error recovery, which line a resolution's heading
-names and how it words a count, what the traces, the messages and the rest of that notice say,
-printing the messages, and the other exit codes.
+**Also only tested:** the rest of error recovery, the line number in a resolution's heading, the
+traces, the messages, the rest of the `INCOMPLETE` notice, and the other exit codes. The tests
+include these:
 - Made-up meetings are run through the command, and its traces, report, messages and exit code are
   compared with an independent model (src/made_up.tests). They vary the quorum and the majority, and
   have rolls, recusals, thresholds, abstentions, votes without objection, punctuation, both kinds of
