@@ -579,6 +579,26 @@ test "no other words stand for a count" with scenarios {
   expect_run("in", minutes, CommandResult { exit_code: 1, stdout, stderr }, top: "")
 }
 
+test "a lost line break doesn't hide a departure" with scenarios {
+  business = """
+    motion M1: Grant sick-leave: 20 days.
+    vote M1: 3 for, 0 against
+    motion M2: Buy a mower.
+    vote M2: 3 for, 0 againstleave: Cy
+    motion M3: Sell the shed.
+    vote M3: 2 for, 0 against
+    """
+  stdout = """
+    Resolution M1 (line 5: 3 for, 0 against; 3 present)
+      Grant sick-leave: 20 days.
+
+    INCOMPLETE: the minutes have 1 error. Withheld: M2, M3.
+
+    """
+  stderr = "in:7: error: {expected_vote}\n"
+  expect_run("in", business, CommandResult { exit_code: 1, stdout, stderr })
+}
+
 test "the trace comes before the resolutions" with scenarios {
   stdout = """
     Trace of M (adopted)
