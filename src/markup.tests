@@ -90,6 +90,36 @@ test "no entry swallows a line that begins with a head and its colon, however it
   }
 }
 
+test "a malformed entry never hides an arrival or a departure that's run into it" (stray: Char) {
+  for keyword in Keyword.all {
+    above = sample(keyword)
+    for kept in 1..=above.size {
+      for between in ["", " ", ",", "-", "\"", "\n|x", "{stray}"] {
+        for lost in ["arrive: Di", "leave: Cy", "leave\u{a0} :Cy", "leave\n|: Cy"] {
+          statement = parse("{above[..kept]}{between}{lost}").last()?.statement else panic("empty")
+          if statement is :malformed(_) { expect statement.may_change_attendance() }
+        }
+      }
+    }
+  }
+}
+
+test "other malformed entries leave the attendance alone, unless they end in its keyword" {
+  (line, is_doubted) = each(
+    ("motion M Grant sick-leave", false),
+    ("motion M Rake the leaves: all", false),
+    ("vote M: 2 for, 1 on leave today: Cy", false),
+    ("vote M: 2 for, 0 against leave", true),
+  )
+  statement = parse(line)[0].statement
+  expect statement is :malformed(_) and statement.may_change_attendance() == is_doubted
+}
+
+test "a sound motion or amendment may have arrive or leave before a colon" {
+  line = each("motion M: On sick-leave: pay.", `amend A to M: insert "all arrive: go" at end`)
+  expect not parse(line)[0].statement.may_change_attendance()
+}
+
 test "each stray bar is reported, even in quotes or beside another fault" {
   expect malformed_lines("amend A to M: insert \"annual\n| leave: 20 days\" at end") == [1, 2]
   expect malformed_lines("motion M: Go.\n| leave: Bo\n| arrive: Di") == [2, 3]

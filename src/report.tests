@@ -81,6 +81,7 @@ test "a garbled line is reported, and never leads to a wrong resolution" (seed: 
 test "two entries that are run together never lead to a wrong resolution" (seed: u64) {
   var rng = random.new(seed)
   model = made_up_meeting(edit rng)
+  between = each(" ", "")
   for _ in 0..8 {
     at = rng.below(model.entries.size - 1)
     (first, second) = (model.entries[at], model.entries[at + 1])
@@ -99,7 +100,7 @@ test "two entries that are run together never lead to a wrong resolution" (seed:
     if is_continued {
       lines[first.first_line] = "| {second.text}"
     } else {
-      lines[first.first_line - 1].add(" {second.text}")
+      lines[first.first_line - 1].add("{between}{second.text}")
     }
 
     outcome = held(lines)
