@@ -178,6 +178,10 @@ is *withheld*: it isn't printed, and the output ends with a line that begins `IN
 | The quorum or the majority is missing, malformed or stated twice, or is a share of all members with no roll | Everything |
 | The roll is malformed, late or a second one, or lists a member twice | Everything |
 
+A malformed entry with `arrive` or `leave` before a colon is an error in attendance, whatever is
+joined to the front of that word, as in `0 againstleave: Cy`. In a sound motion or amendment, such
+words are wording.
+
 Votes that come after an error in attendance aren't judged, and nor are lines about a motion or an
 amendment that couldn't be read. So mending one error may uncover another.
 

@@ -136,8 +136,12 @@ pub fn parse(file: [u8]) -> List<Entry> {
 }
 
 // Whether an arrival or a departure may have been run into the text, as by a lost line break.
+// Before a colon, its keyword may be joined to the end of anything, as in "0 againstleave: Cy".
 fn mentions_attendance(text: Str) -> Bool {
-  text.split(':').any(part => unicode.words(part).last() is some("arrive" | "leave"))
+  last_words = text.split(':').map(part => unicode.words(part).last() else "")
+  before_colons = last_words[..last_words.size - 1]
+  before_colons.any(word => word.ends_with("arrive") or word.ends_with("leave"))
+    or last_words.last() is some("arrive" | "leave")
 }
 
 fn paragraphs(file: [u8]) -> List<Paragraph> {
