@@ -599,6 +599,38 @@ test "a lost line break doesn't hide a departure" with scenarios {
   expect_run("in", business, CommandResult { exit_code: 1, stdout, stderr })
 }
 
+test "a name that's spaced in two ways can't make up a quorum" with scenarios {
+  top = "quorum: 3\nmajority: simple\narrive: J.R. Lee, Bo\n"
+  business = "arrive: J. R. Lee\nmotion M1: Sell the shed.\nvote M1: 2 for, 0 against"
+  stdout = "INCOMPLETE: the minutes have 1 error. Withheld: M1.\n"
+  stderr = "in:4: error: J. R. Lee arrives, but is already in the room\n"
+  expect_run("in", business, CommandResult { exit_code: 1, stdout, stderr }, top)
+}
+
+test "a name is found on the roll however it's spaced" with scenarios {
+  minutes = """
+    quorum: 3
+    majority: simple
+    members: J.R. Lee, 山田 太郎, Bo, Cy
+    arrive: J. R. Lee (chair), 山田太郎, Bo, Cy
+    motion M1: Pay Lee £50.
+    recuse M1: J.R.Lee
+    vote M1: 3 for, 0 against
+    leave: 山田 太郎
+    motion M2: Sell the shed.
+    vote M2: 3 for, 0 against
+    """
+  stdout = """
+    Resolution M1 (line 7: 3 for, 0 against; 3 present, not counting 1 recused)
+      Pay Lee £50.
+
+    Resolution M2 (line 10: 3 for, 0 against; 3 present)
+      Sell the shed.
+
+    """
+  expect_run("in", minutes, CommandResult { stdout }, top: "")
+}
+
 test "the trace comes before the resolutions" with scenarios {
   stdout = """
     Trace of M (adopted)
