@@ -461,6 +461,7 @@ fn Model.names(self, people: [Int], edit rng: random.Rng) -> Text {
       0 | 1 => "O'NEILL  {person}"
       2 if @has_roll => "O'Neill {person} (7:4{rng.below(10)})"
       3 if @has_roll => "O'Neill (Pat (chair)) {person}"
+      4 => "O'{" ".repeat(rng.below(2))}Neill{person}"
       else => "O'Neill {person}"
     }
 

@@ -20,6 +20,27 @@ test "other brackets, and round ones with no partner, are part of a name" {
 
 expect is_same_member("Pat O’Neill (chair)", "PAT O'NEILL")
 
+table Space | text: Str {
+  nothing   | ""
+  plain     | " "
+  several   | " \t "
+  no_break  | "\u{a0}"
+  thin      | "\u{2009}"
+  wide      | "\u{3000}"
+}
+
+test "spaces never tell two names apart, though a letter does" (
+  spaces: [Space; 16],
+  has_roll: Bool,
+) {
+  name =
+    each("J.R.Lee", "山田太郎", "deLaCruz(chair)", "O’Neill-Ruiz", "ΝίκοςΠαπάς", "Rene\u{301}e")
+  var spaced = ""
+  for at, c in name.char_list() { spaced.add("{spaces[at].text}{c}") }
+  expect member_key(spaced, has_roll) == member_key(name, has_roll)
+  expect member_key("A{spaced}", has_roll) != member_key(name, has_roll)
+}
+
 fn searched(file: Str) -> (Search, List<Text>) {
   var problems = List<Problem>()
   search = find(markup.parse(file), edit problems)
