@@ -94,7 +94,8 @@ They match whole words, in the same case, so `"500"` isn't in `$1,500`. If they'
 more: `replace "the shed" with "shed"`. Inside quotes, write `\"` for `"` and `\\` for `\`.
 
 `'` and `’` match each other in those words and in names, and each word is printed as it was typed.
-Labels are compared exactly.
+Names that differ only in their spaces, or in having none, are one member's, as `J. R. Lee` and
+`J.R.Lee` are. Labels are compared exactly.
 
 A possessive can't be cut in two. If the `old` words end in `s` or `S`, and an apostrophe is joined
 to their end, the amendment doesn't fit, whatever its kind. Quote the apostrophe too:

@@ -7,7 +7,8 @@ import ./words
 
 // Two names are one member's if they have the same key.
 pub fn member_key(name: Str, has_roll: Bool) -> Text {
-  unicode.name_key(words.straighten(if has_roll { without_brackets(name) } else { name }))
+  unspaced = unicode.words(name).join("")
+  unicode.name_key(words.straighten(if has_roll { without_brackets(unspaced) } else { unspaced }))
 }
 
 // Drops each pair of round brackets, with all that's between them.
@@ -19,7 +20,7 @@ fn without_brackets(name: Str) -> Text {
     if c is ')' | '）' and openings.pop() is some(start) { kept.truncate(start) }
   }
 
-  unicode.words(kept).join(" ")
+  kept
 }
 
 pub spec fn lists(names: [Text], member: Str) -> Bool {
