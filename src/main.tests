@@ -631,6 +631,48 @@ test "a name is found on the roll however it's spaced" with scenarios {
   expect_run("in", minutes, CommandResult { stdout }, top: "")
 }
 
+test "a strike can't leave just punctuation, though a replacement can" with scenarios {
+  business = """
+    motion M1: Bonfires are banned.
+    amend A1 to M1: strike "Bonfires are banned"
+    vote A1: 3 for, 0 against
+    vote M1: 3 for, 0 against
+    motion M2: Buy a mower.
+    amend A2 to M2: replace "a mower." with "two rakes."
+    amend B2 to A2: strike "two rakes"
+    vote B2: 3 for, 0 against
+    vote A2: 3 for, 0 against
+    vote M2: 3 for, 0 against
+    motion M3: Buy rakes hoes and twine.
+    amend A3 to M3: insert "and" after "rakes"
+    amend B3 to A3: replace "and" with ","
+    vote B3: 3 for, 0 against
+    vote A3: 3 for, 0 against
+    vote M3: 3 for, 0 against
+    motion M4: Mend the gate.
+    amend A4 to M4: strike "Mend the gate"
+    vote A4: 0 for, 3 against
+    vote M4: 3 for, 0 against
+    """
+  stdout = """
+    Resolution M3 (line 19: 3 for, 0 against; 3 present)
+      Buy rakes, hoes and twine.
+
+    Resolution M4 (line 23: 3 for, 0 against; 3 present)
+      Mend the gate.
+
+    INCOMPLETE: the minutes have 2 errors. Withheld: M1, M2.
+
+    """
+  stderr = "in:5: error: A1 was carried at line 6, but can't be applied: "
+    + "it would strike every word of M1\n"
+    + "in:10: error: B2 was carried at line 11, but can't be applied: "
+    + "it would strike every word of A2\n"
+    + "in:21: warning: A4 wasn't adopted, and at line 22 couldn't have been applied: "
+    + "it would strike every word of M4\n"
+  expect_run("in", business, CommandResult { exit_code: 1, stdout, stderr })
+}
+
 test "the trace comes before the resolutions" with scenarios {
   stdout = """
     Trace of M (adopted)
