@@ -153,6 +153,11 @@ pub fn Change.apply(self, edit text: List<Word>) -> Span {
         + (old text)[result.end..]
   }
 
+  // A strike never leaves just punctuation where there were words.
+  claim if @action is :strike and (old text).any(word => word.has_letter_or_digit()) {
+    text.any(word => word.has_letter_or_digit())
+  }
+
   span = @locate(text)
   tail = text.split_off(span.end)
   text.truncate(span.start)

@@ -160,3 +160,18 @@ test "part of a number or of a compound word is never changed" {
 expect amended("Wait ... and see", :strike, "... and see") == "Wait"
 expect amended("shed", :strike, "a big shed") fails :missing(_)
 expect amended("Buy it.", :strike, "Buy it.") fails :leaves_nothing
+
+test "a strike has to leave a letter or a digit" (before: List<Mark>, after: List<Mark>) {
+  left = before.map(mark => mark.text).join("")
+  right = after.map(mark => mark.text).join("")
+  word = each("shed", "7", "小屋", "٤")
+  text = "{left} {word} {right} {each("", "£", "%")}"
+  expect amended(text, :strike, word) fails :leaves_nothing
+  expect amended("{text} x", :strike, "x") == words.join(split(text))
+}
+
+test "words may be replaced with a mark, and wording that's only marks may be amended" {
+  expect amended("and", :replace(split("and")), ",") == ","
+  expect amended("?!", :strike, "!") == "?"
+  expect amended("?!", :strike, "?!") fails :leaves_nothing
+}

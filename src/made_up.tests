@@ -118,6 +118,15 @@ fn Model.added(self, id: Int) -> List<Text> {
   if @items[id].kind == :strike { [] } else { @wording(id) }
 }
 
+fn is_all_marks(tokens: [Text]) -> Bool {
+  tokens.all(token => token is "(" | ")" | "," | "." | "'" | "’" | "|")
+}
+
+fn Cut.takes_every_word(self) -> Bool {
+  kept = @before + @after
+  kept.is_empty() or (is_all_marks(kept) and not is_all_marks(@removed))
+}
+
 // Says why an amendment couldn't be applied to its parent as they both stand.
 fn Model.misfit(self, id: Int) -> Text? {
   up = try @items[id].parent
@@ -130,7 +139,7 @@ fn Model.misfit(self, id: Int) -> Text? {
     [] => "\"{sought}\" isn't in Q{up}"
     [_] if is_possessive =>
       "\"{sought}\" has an apostrophe after it in Q{up}, so quote the apostrophe too"
-    [cut] if (cut.before + @added(id) + cut.after).is_empty() =>
+    [cut] if @items[id].kind == :strike and cut.takes_every_word() =>
       "it would strike every word of Q{up}"
     [_] => none
     else => "\"{sought}\" is in Q{up} more than once"

@@ -26,6 +26,10 @@ pub fn Word.key(self) -> Str {
   if @straightened is some(text) { text } else { @text }
 }
 
+pub fn Word.has_letter_or_digit(self) -> Bool {
+  @key().chars.any(c => unicode.is_letter(c) or unicode.is_digit(c))
+}
+
 // Splits text into words and marks. A word that stayed stuck to a mark would be overlooked, and an
 // amendment would take some other use of it for the only one.
 pub fn split(text: Str) -> List<Word> {
