@@ -40,7 +40,8 @@
 - Moving and withdrawing need no quorum, and open questions may be decided in any order.
 - A question that has been decided or withdrawn can't be reopened. Move it again under a new label.
 - A motion that's still open when the minutes end gets a warning, and isn't adopted.
-- An amendment that would strike every word of its parent is reported like one whose words are missing.
+- A strike can't take the whole of its parent, even if that's only marks. The letter or digit that it
+  has to leave may be of any script, but "£", "%" and "½" are neither.
 - An inner amendment rewrites only the words that its parent proposes. It can't move the place of an
   insertion, or change which words are replaced.
 - An amendment that's still open when its parent is decided lapses, and changes nothing. If the

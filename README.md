@@ -102,6 +102,9 @@ to their end, the amendment doesn't fit, whatever its kind. Quote the apostrophe
 `replace "members'" with "committee's"`. That goes for a closing single quote as well, as in
 `'The Barns'`. Such a place still counts toward making the words ambiguous.
 
+At any depth, a strike doesn't fit if its parent has a letter or a digit, and would be left with
+none. Words can still be replaced with a mark, and wording that's only marks can still be amended.
+
 ## The roll, recusals and thresholds
 
 This is examples/bylaws.txt:

@@ -40,6 +40,19 @@ pub spec fn can_be_named(text: [Word], phrase: [Word]) -> Bool {
   }
 }
 
+pub spec fn can_be_struck(text: [Word], phrase: [Word]) -> Bool {
+  can_be_named(text, phrase) and every at in 0..=text.size {
+    if occurs_at(text, phrase, at) { not is_every_word(text, at, at + phrase.size) }
+  }
+}
+
+// Whether `start..end` is all of the text, or all but its marks if it has anything else.
+fn is_every_word(text: [Word], start: Int, end: Int) -> Bool {
+  first = text.find_where(word => word.has_letter_or_digit()) else 0
+  last = text.find_last_where(word => word.has_letter_or_digit()) else (text.size - 1)
+  start <= first and last < end
+}
+
 fn matches_at(text: [Word], phrase: [Word], at: Size) -> Bool {
   require at <= text.size - phrase.size
   claim result == occurs_at(text, phrase, at)
@@ -94,7 +107,7 @@ pub spec fn Change.fits(self, text: [Word]) -> Bool {
   match @action {
     :insert_at_start | :insert_at_end => true
     :insert_before(named) | :insert_after(named) | :replace(named) => can_be_named(text, named)
-    :strike => can_be_named(text, @wording) and @wording.size < text.size
+    :strike => can_be_struck(text, @wording)
   }
 }
 
@@ -113,6 +126,11 @@ pub proof fn apostrophes_are_alike(text: [Word], named: [Word], retyped: [Word],
   }
 
   claim can_be_named(text, named) == can_be_named(retyped, renamed)
+  claim can_be_struck(text, named) == can_be_struck(retyped, renamed)
+
+  prove every i in 0..text.size {
+    text[i].has_letter_or_digit() == retyped[i].has_letter_or_digit()
+  }
 }
 
 // Returns the part of the text that the change would take out, or the place where it would insert.
@@ -129,7 +147,7 @@ pub fn Change.locate(self, text: [Word]) -> Span {
     :replace(target) => find_only(text, target)
     :strike => {
       span = find_only(text, @wording)
-      if @wording.size == text.size { fail Misfit.leaves_nothing }
+      if is_every_word(text, span.start, span.end) { fail Misfit.leaves_nothing }
       span
     }
   }
