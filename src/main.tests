@@ -673,6 +673,39 @@ test "a strike can't leave just punctuation, though a replacement can" with scen
   expect_run("in", business, CommandResult { exit_code: 1, stdout, stderr })
 }
 
+// Moves each wording with its one amendment, and carries both.
+fn all_carried(motions: [(Str, Str, Str)]) -> Text {
+  var business = ""
+  for at, (wording, change, _) in motions {
+    n = at + 1
+    business.add("motion M{n}: {wording}\namend A{n} to M{n}: {change}\n")
+    business.add("vote A{n}: 3 for, 0 against\nvote M{n}: 3 for, 0 against\n")
+  }
+
+  business
+}
+
+// Each motion is given as its wording, an amendment, and the wording that's adopted.
+fn expect_amended(motions: [(Str, Str, Str)]) {
+  resolutions = List.filled_by(motions.size, at => {
+    "Resolution M{at + 1} (line {4 * at + 7}: 3 for, 0 against; 3 present)\n  {motions[at].2}\n"
+  })
+
+  expect_run("in", all_carried(motions), CommandResult { stdout: resolutions.join("\n") })
+}
+
+test "a strike doesn't run together the words that remain" with scenarios {
+  expect_amended([
+    ("Rule 4(a)(i) is repealed.", `strike "(i)"`, "Rule 4(a) is repealed."),
+    ("Rules 4(a),(b) are repealed.", `strike ",(b)"`, "Rules 4(a) are repealed."),
+    ("Raise the members'/tenants' dues.", `strike "/tenants'"`, "Raise the members' dues."),
+    ("Rule 4(a)(i) is repealed.", `strike "4"`, "Rule (a)(i) is repealed."),
+    ("Rule 4(a)(i) is repealed.", `replace "(i)" with "(ii)"`, "Rule 4(a)(ii) is repealed."),
+    ("Buy tools (two rakes).", `strike "two"`, "Buy tools (rakes)."),
+    ("Buy rakes/old hoes.", `strike "old"`, "Buy rakes/hoes."),
+  ])
+}
+
 test "the trace comes before the resolutions" with scenarios {
   stdout = """
     Trace of M (adopted)
