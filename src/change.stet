@@ -176,6 +176,13 @@ pub fn Change.apply(self, edit text: List<Word>) -> Span {
     text.any(word => word.has_letter_or_digit())
   }
 
+  // Nor does it lose the space that keeps the remaining words apart.
+  claim if succeeds
+      and @action is :strike
+      and words.needs_space(old text, result.start, result.end) {
+    words.has_space_at(text, result.start)
+  }
+
   span = @locate(text)
   tail = text.split_off(span.end)
   text.truncate(span.start)

@@ -175,3 +175,54 @@ test "words may be replaced with a mark, and wording that's only marks may be am
   expect amended("?!", :strike, "!") == "?"
   expect amended("?!", :strike, "?!") fails :leaves_nothing
 }
+
+const closers = [")", "]", "}", "）", "s'", "S’", ".", ",", ";", ":", "!", "?"]
+const openers = ["(", "[", "\{", "（"]
+
+test "a strike keeps the space after a closing mark, and before a bracket" (marks: List<Mark>) {
+  inner = marks.map(mark => mark.text).join("")
+  for struck in ["x", "(x)", "{inner}x", "x{inner}"] {
+    for closer in closers {
+      if closer is "s'" | "S’" | "." and struck.starts_with("x") { continue }  // That's one word.
+      expect amended("Go a{closer}{struck} on", :strike, struck) == "Go a{closer} on"
+    }
+
+    for opener in openers {
+      expect amended("Go {struck}{opener}a on", :strike, struck) == "Go {opener}a on"
+    }
+  }
+}
+
+test "a strike adds no space where there was none on either side" {
+  (left, right) = (each(")", ",", "/", "(", "\""), each("(", ",", "/", ")", "\""))
+  expect amended("a{left}x{right}b", :strike, "x") == "a{left}{right}b"
+}
+
+test "a strike closes up beside any other mark" {
+  mark = each("/", "—", "\"", "+", "“", "”")
+  expect amended("a{mark}x b", :strike, "x") == "a{mark}b"
+  expect amended("a x{mark}b", :strike, "x") == "a{mark}b"
+}
+
+expect amended("Members 'x b'", :strike, "x") == "Members 'b'"
+expect amended("a x,b", :strike, "x") == "a,b"
+
+fn after_strike(text: Str, struck: Str) -> List<Word> {
+  var rest = split(text)
+  _ = Change { action: :strike, wording: split(struck) }.apply(edit rest)
+  rest
+}
+
+test "what a strike leaves isn't run into words that are put beside it later" {
+  for closer in closers {
+    expect words.join(after_strike("a{closer}(x)", "(x)") + split("on")) == "a{closer} on"
+
+    var text = after_strike("a{closer}(x)”", "(x)")
+    _ = Change { action: :insert_before(split("”")), wording: split("on") }.apply(edit text)
+    expect words.join(text) == "a{closer} on”"
+  }
+
+  for opener in openers {
+    expect words.join(split("Go") + after_strike("x{opener}a", "x")) == "Go {opener}a"
+  }
+}

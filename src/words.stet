@@ -149,6 +149,32 @@ pub fn is_inside_possessive(words: [Word], at: Int) -> Bool {
     and gap(words[..at], words[at..]).is_empty()
 }
 
+fn Word.is_opening_bracket(self) -> Bool {
+  @text.char_list() is [mark] and unicode.category(mark) == :open_punctuation
+}
+
+// Whether `words[at]` is a closing bracket, a possessive's apostrophe or a mark that ends a clause.
+fn closes_at(words: [Word], at: Int) -> Bool {
+  [mark] = words[at].text.char_list() else return false
+  unicode.category(mark) == :close_punctuation
+    or mark is '.' | ',' | ';' | ':' | '!' | '?'
+    or is_inside_possessive(words, at)
+}
+
+pub spec fn has_space_at(words: [Word], at: Int) -> Bool {
+  0 < at < words.size and gap(words[..at], words[at..]) == " "
+}
+
+// Whether there's a space beside `start..end` that has to stay when those words are struck.
+pub spec fn needs_space(words: [Word], start: Int, end: Int) -> Bool {
+  0 < start < end < words.size and match (has_space_at(words, start), has_space_at(words, end)) {
+    (true, true) => true
+    (false, true) => closes_at(words, start - 1)
+    (true, false) => words[end].is_opening_bracket()
+    (false, false) => false
+  }
+}
+
 // Every word in order, with one space between two unless either leans on the other.
 pub spec fn spelled(words: [Word]) -> [u8] {
   last = words.last() else return []
