@@ -105,6 +105,12 @@ to their end, the amendment doesn't fit, whatever its kind. Quote the apostrophe
 At any depth, a strike doesn't fit if its parent has a letter or a digit, and would be left with
 none. Words can still be replaced with a mark, and wording that's only marks can still be amended.
 
+A space after the struck words stays if they directly follow a closing bracket, a possessive's
+apostrophe or one of `. , ; : ! ?`. A space before them stays if an opening bracket directly follows
+them. So in `Rule 4(a)(i) is`, striking `"(i)"` gives `Rule 4(a) is`, and striking `"4"` gives
+`Rule (a)(i) is`. Any other mark that was joined to the struck words closes up, as when `"old"` is
+struck from `rakes/old hoes`.
+
 ## The roll, recusals and thresholds
 
 This is examples/bylaws.txt:

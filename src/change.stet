@@ -159,17 +159,18 @@ pub fn Change.added(self) -> [Word] {
   if @action is :strike { @wording[..0] } else { @wording }
 }
 
+// Whether `after` is `before` with the change made at the span.
+pub spec fn Change.gives(self, before: [Word], span: Span, after: [Word]) -> Bool {
+  if @action is :strike { return words.is_struck(before, span.start, span.end, after) }
+  span.end <= before.size and after == before[..span.start] + @wording + before[span.end..]
+}
+
 // Makes the change, and returns the span of the old text that it replaced.
 pub fn Change.apply(self, edit text: List<Word>) -> Span {
   claim succeeds == @fits(old text)
   claim if fails { text == old text }
   claim if succeeds { @names(old text, result.start, result.end) }
-  claim if succeeds {
-    text
-      == (old text)[..result.start]
-        + (if @action is :strike { [] } else { @wording })
-        + (old text)[result.end..]
-  }
+  claim if succeeds { @gives(old text, result, text) }
 
   // A strike never leaves just punctuation where there were words.
   claim if @action is :strike and (old text).any(word => word.has_letter_or_digit()) {
@@ -184,9 +185,14 @@ pub fn Change.apply(self, edit text: List<Word>) -> Span {
   }
 
   span = @locate(text)
+  if @action is :strike {
+    words.strike(edit text, span.start, span.end)
+    return span
+  }
+
   tail = text.split_off(span.end)
   text.truncate(span.start)
-  text.extend(@added())
+  text.extend(@wording)
   text.append(tail)
   span
 }

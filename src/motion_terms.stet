@@ -88,12 +88,7 @@ spec fn closes_one(before: [Question], after: [Question], question: Size, status
 // Whether `after` is `before` with the change made at the one place that it names.
 spec fn is_amended(before: [Word], change: Change, after: [Word]) -> Bool {
   any span: Span {
-    span.end <= before.size
-      and change.names(before, span.start, span.end)
-      and after
-        == before[..span.start]
-          + (if change.action is :strike { [] } else { change.wording })
-          + before[span.end..]
+    change.names(before, span.start, span.end) and change.gives(before, span, after)
   }
 }
 

@@ -4,6 +4,9 @@ import unicode
 // A mark of punctuation is a Word of its own, which leans on what it was typed against.
 pub type Spacing = apart | joins_next | joins_previous | joins_both
 
+fn Spacing.leans_on_next(self) -> Bool { self is :joins_next | :joins_both }
+fn Spacing.leans_on_previous(self) -> Bool { self is :joins_previous | :joins_both }
+
 // Pasted text has ’ where typed text has ', so words and names are compared in this form.
 pub fn straighten(text: Str) -> Text { text.replace("’", "'") }
 
@@ -135,9 +138,7 @@ fn find_center(marks: [Char]) -> Int {
 pub fn gap(left: [Word], right: [Word]) -> Str {
   last = left.last() else return ""
   first = right.first() else return ""
-  is_joined =
-    last.spacing is :joins_next | :joins_both or first.spacing is :joins_previous | :joins_both
-  if is_joined { "" } else { " " }
+  if last.spacing.leans_on_next() or first.spacing.leans_on_previous() { "" } else { " " }
 }
 
 // Whether the place before `words[at]` is between an s and an apostrophe that's joined to it, as in
@@ -173,6 +174,40 @@ pub spec fn needs_space(words: [Word], start: Int, end: Int) -> Bool {
     (true, false) => words[end].is_opening_bracket()
     (false, false) => false
   }
+}
+
+// Whether `after` is `before` without `start..end`. Only the words on each side may lean otherwise.
+pub spec fn is_struck(before: [Word], start: Int, end: Int, after: [Word]) -> Bool {
+  0 <= start <= end <= before.size
+    and after.size == before.size - (end - start)
+    and every i, word in after {
+      was = before[if i < start { i } else { i + end - start }]
+      word == was or (start - 1 <= i <= start and word.text == was.text)
+    }
+}
+
+// Takes out `start..end`. A closing mark before it, or an opening bracket after it, would go on to
+// lean on its new neighbor, so it lets go unless the struck words leaned on that neighbor too.
+pub fn strike(edit words: List<Word>, start: Size, end: Size) {
+  require start < end <= words.size
+  claim is_struck(old words, start, end, words)
+  claim if needs_space(old words, start, end) { has_space_at(words, start) }
+
+  if start > 0
+      and words[start - 1].spacing.leans_on_next()
+      and not words[end - 1].spacing.leans_on_next()
+      and closes_at(words, start - 1) {
+    edit mark = words[start - 1]
+    mark.spacing = if mark.spacing == :joins_both { :joins_previous } else { :apart }
+  } else if end < words.size
+      and words[end].spacing.leans_on_previous()
+      and not words[start].spacing.leans_on_previous()
+      and words[end].is_opening_bracket() {
+    edit bracket = words[end]
+    bracket.spacing = if bracket.spacing == :joins_both { :joins_next } else { :apart }
+  }
+
+  words.remove_range(start, end)
 }
 
 // Every word in order, with one space between two unless either leans on the other.
