@@ -706,6 +706,54 @@ test "a strike doesn't run together the words that remain" with scenarios {
   ])
 }
 
+test "an amendment can't cut an abbreviation or a number in two" with scenarios {
+  motions = [
+    (
+      "The gate opens at 9 a.m.",
+      `insert "on Sundays" before "."`,
+      `"." would cut an abbreviation in M1, so quote the whole abbreviation`,
+    ),
+    (
+      "The gate opens at 9 a.m. on Sundays.",
+      `insert "sharp" after "9 a.m"`,
+      `"9 a.m" would cut an abbreviation in M2, so quote the whole abbreviation`,
+    ),
+    ("Open at 9 a.m. Close at noon.", `insert "daily" before "."`, `"." is in M3 more than once`),
+    (
+      "Pay 1\u{a0}500 euros.",
+      `replace "500" with "600"`,
+      `"500" would cut a number in M4, so quote the whole number`,
+    ),
+    (
+      "Pay 1\u{202f}500 euros.",
+      `strike "1"`,
+      `"1" would cut a number in M5, so quote the whole number`,
+    ),
+  ]
+  errors = List.filled_by(motions.size, at => {
+    carried = "A{at + 1} was carried at line {4 * at + 6}"
+    "in:{4 * at + 5}: error: {carried}, but can't be applied: {motions[at].2}\n"
+  })
+
+  stdout = "INCOMPLETE: the minutes have 5 errors. Withheld: M1, M2, M3, M4, M5.\n"
+  stderr = errors.join("")
+  expect_run("in", all_carried(motions), CommandResult { exit_code: 1, stdout, stderr })
+}
+
+test "a whole abbreviation or number can be named, and so can another full stop" with scenarios {
+  expect_amended([
+    (
+      "The gate opens at 9 a.m. on Sundays.",
+      `insert "sharp" after "9 a.m."`,
+      "The gate opens at 9 a.m. sharp on Sundays.",
+    ),
+    ("Adopt plan B.", `insert "in May" before "."`, "Adopt plan B in May."),
+    ("Renew example.org.", `insert "in May" before "."`, "Renew example.org in May."),
+    ("Pay 1\u{a0}500 euros.", `replace "1 500" with "900"`, "Pay 900 euros."),
+    ("Pay 1\u{a0}500\u{a0}euros.", `replace "euros" with "francs"`, "Pay 1 500 francs."),
+  ])
+}
+
 test "the trace comes before the resolutions" with scenarios {
   stdout = """
     Trace of M (adopted)
