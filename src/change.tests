@@ -138,6 +138,61 @@ test "a possessive that an earlier amendment made isn't cut either" {
   expect Change { action: :strike, wording: split("Barns") }.locate(text) fails :cuts_possessive(_)
 }
 
+// No change can name either part, from near or far, though each makes another use of it ambiguous.
+fn expect_whole(first: Str, space: Str, second: Str, before: [Mark], after: [Mark]) {
+  left = "Go {before.map(mark => mark.text).join("")}{first}"
+  right = "{second}{after.map(mark => mark.text).join("")} on"
+  text = "{left}{space}{right}"
+  for named in [first, second, left[..], right[..]] {
+    for (action, wording) in changes_naming(named) { expect amended(text, action, wording) fails _ }
+  }
+
+  for (action, wording) in changes_naming(left) {
+    expect amended("{text} {left}", action, wording) fails :ambiguous(_)
+  }
+
+  whole = unicode.words(text).join(" ")
+  expect amended(text, :insert_after(split(whole)), "x") == "{whole} x"
+}
+
+test "no amendment parts letters from their last full stop" (
+  before: List<Mark>,
+  after: List<Mark>,
+) {
+  letters = each("a.m", "U.S.A", "9a.m", "non-U.S", "т.е", "E\u{301}.U", "ई.पू")
+  expect_whole(letters, "", ".", before, after)
+}
+
+test "no amendment parts digits at a no-break space" (before: List<Mark>, after: List<Mark>) {
+  (first, second) = each(("1", "500"), ("£12", "000,50"), ("1\u{a0}234", "567€"), ("١", "٥٠٠"))
+  expect_whole(first, each("\u{a0}", "\u{202f}"), second, before, after)
+}
+
+test "other full stops and spaces stop no amendment" {
+  (text, named, expected) = each(
+    ("Buy hoes etc.", "etc", "Buy hoes x."),
+    ("Fund a Ph.D.", "Ph.D", "Fund a x."),
+    ("Fund a B.Sc.", "B.Sc", "Fund a x."),
+    ("See 4.a.", "4.a", "See x."),
+    ("See a.4.", "a.4", "See x."),
+    ("At 9 a.m, go", "a.m", "At 9 x, go"),
+    ("At 9 a.m . Go", "a.m", "At 9 x . Go"),
+    ("Pay 1 500", "500", "Pay 1 x"),
+    ("Pay 1\u{a0} 500", "500", "Pay 1 x"),
+    ("Plot\u{a0}5", "5", "Plot x"),
+    ("5\u{202f}kg", "5", "x kg"),
+    ("\u{a0}5 kg", "5", "x kg"),
+  )
+  expect amended(text, :replace(split(named)), "x") == expected
+}
+
+test "an abbreviation or a number that an earlier amendment brought isn't cut either" {
+  (added, part) = each(("9 a.m", "a.m"), ("1\u{a0}500", "500"))
+  var text = split("Say noon.")
+  _ = Change { action: :replace(split("noon")), wording: split(added) }.apply(edit text)
+  expect Change { action: :strike, wording: split(part) }.locate(text) fails _
+}
+
 test "part of a number or of a compound word is never changed" {
   (text, part) = each(
     ("1,500", "500"),

@@ -127,6 +127,22 @@ fn Cut.takes_every_word(self) -> Bool {
   kept.is_empty() or (is_all_marks(kept) and not is_all_marks(@removed))
 }
 
+// Pairs of tokens that no amendment may part. The number is typed with a no-break space.
+const inseparables = [("a.m .", "abbreviation"), ("U.S.A .", "abbreviation"), ("12 000", "number")]
+
+// Returns the kind of pair that the sought tokens begin or end inside, wherever they are.
+fn parted(text: [Text], sought: [Text]) -> Str? {
+  for (pair, kind) in inseparables {
+    for at in 1..text.size {
+      if "{text[at - 1]} {text[at]}" != pair { continue }
+      sides = [text[..at].last_items(sought.size), text[at..].first_items(sought.size)]
+      if sides.any(side => curled(side) == curled(sought)) { return kind }
+    }
+  }
+
+  none
+}
+
 // Says why an amendment couldn't be applied to its parent as they both stand.
 fn Model.misfit(self, id: Int) -> Text? {
   up = try @items[id].parent
@@ -139,6 +155,10 @@ fn Model.misfit(self, id: Int) -> Text? {
     [] => "\"{sought}\" isn't in Q{up}"
     [_] if is_possessive =>
       "\"{sought}\" has an apostrophe after it in Q{up}, so quote the apostrophe too"
+    [_] if @items[id].kind is not :start | :end and parted(@wording(up), tokens) is some(kind) => {
+      article = if kind == "number" { "a" } else { "an" }
+      "\"{sought}\" would cut {article} {kind} in Q{up}, so quote the whole {kind}"
+    }
     [cut] if @items[id].kind == :strike and cut.takes_every_word() =>
       "it would strike every word of Q{up}"
     [_] => none
@@ -343,6 +363,7 @@ fn phrase(edit rng: random.Rng, most: Int) -> List<Text> {
       2 => tokens.append([word, "."])
       3 => tokens.push(retyped("o'w{rng.below(2)}'s", edit rng))
       4 => tokens.append([["ws", "WS"][rng.below(2)], retyped("'", edit rng)])
+      5 => tokens.append(inseparables[rng.below(inseparables.size)].0.words().map(t => "{t}"))
       else => tokens.push(word)
     }
   }
@@ -359,7 +380,8 @@ fn Model.write(edit self, text: Str, edit rng: random.Rng, separator: Str = " ")
   @lines.push(" ".repeat(rng.below(3)))
   first_line = @lines.size
   spelling = if rng.below(2) == 0 { text.replace("é", "e\u{301}") } else { "{text}" }
-  for at, part in spelling.split_text(separator).list() {
+  grouped = spelling.replace("12 000", ["12\u{a0}000", "12\u{202f}000"][rng.below(2)])
+  for at, part in grouped.split_text(separator).list() {
     if at > 0 and rng.below(20) == 0 {
       @lines[@lines.size - 1].add(separator.trim())
       @lines.push(if rng.below(2) == 0 { "|" } else { "\t| " })

@@ -150,6 +150,8 @@ test "the made-up meetings reach every kind of warning and step" {
     "more than once",
     "every word",
     "quote the apostrophe",
+    "quote the whole abbreviation",
+    "quote the whole number",
     "may follow",
     "never decided",
     " recused: ",
