@@ -102,6 +102,15 @@ to their end, the amendment doesn't fit, whatever its kind. Quote the apostrophe
 `replace "members'" with "committee's"`. That goes for a closing single quote as well, as in
 `'The Barns'`. Such a place still counts toward making the words ambiguous.
 
+Nor can an abbreviation or a number be cut. An amendment of any kind doesn't fit if its `old` words
+begin or end at either of these places, which also count toward making them ambiguous:
+- just before the last full stop of two or more single letters that each have one, as in `a.m.` and
+  `U.S.A.`;
+- at a no-break space (U+00A0 or U+202F) between two digits.
+
+Quote the whole, as in `insert "sharp" after "9 a.m."`. A plain space matches a no-break one, and is
+printed for it.
+
 At any depth, a strike doesn't fit if its parent has a letter or a digit, and would be left with
 none. Words can still be replaced with a mark, and wording that's only marks can still be amended.
 

@@ -18,6 +18,8 @@ pub type Misfit =
   | missing(List<Word>)
   | ambiguous(List<Word>)
   | cuts_possessive(List<Word>)
+  | cuts_abbreviation(List<Word>)
+  | cuts_number(List<Word>)
   | leaves_nothing
 
 // The words from start up to end. An insertion's span is empty.
@@ -34,9 +36,16 @@ pub spec fn occurs_only_at(text: [Word], phrase: [Word], at: Int) -> Bool {
     and every other in 0..=text.size { other == at or not occurs_at(text, phrase, other) }
 }
 
+spec fn can_be_parted(text: [Word], at: Int) -> Bool {
+  not words.is_inside_abbreviation(text, at) and not words.is_inside_number(text, at)
+}
+
 pub spec fn can_be_named(text: [Word], phrase: [Word]) -> Bool {
   any at in 0..=text.size {
-    occurs_only_at(text, phrase, at) and not words.is_inside_possessive(text, at + phrase.size)
+    occurs_only_at(text, phrase, at)
+      and not words.is_inside_possessive(text, at + phrase.size)
+      and can_be_parted(text, at)
+      and can_be_parted(text, at + phrase.size)
   }
 }
 
@@ -86,6 +95,11 @@ fn find_only(text: [Word], phrase: [Word]) -> Span {
   start = found else fail Misfit.missing(phrase)
   end = start + phrase.size
   if words.is_inside_possessive(text, end) { fail Misfit.cuts_possessive(phrase) }
+  for edge in [start, end] {
+    if words.is_inside_abbreviation(text, edge) { fail Misfit.cuts_abbreviation(phrase) }
+    if words.is_inside_number(text, edge) { fail Misfit.cuts_number(phrase) }
+  }
+
   Span { start, end }
 }
 
@@ -101,8 +115,8 @@ pub spec fn Change.names(self, text: [Word], start: Int, end: Int) -> Bool {
   }
 }
 
-// A change fits if the words that it names appear exactly once and don't end inside a possessive,
-// and it doesn't strike them all.
+// A change fits if the words that it names appear exactly once and cut no possessive, abbreviation
+// or number, and it doesn't strike every word.
 pub spec fn Change.fits(self, text: [Word]) -> Bool {
   match @action {
     :insert_at_start | :insert_at_end => true
@@ -171,6 +185,11 @@ pub fn Change.apply(self, edit text: List<Word>) -> Span {
   claim if fails { text == old text }
   claim if succeeds { @names(old text, result.start, result.end) }
   claim if succeeds { @gives(old text, result, text) }
+
+  // No change cuts an abbreviation or a number in two.
+  claim if succeeds {
+    can_be_parted(old text, result.start) and can_be_parted(old text, result.end)
+  }
 
   // A strike never leaves just punctuation where there were words.
   claim if @action is :strike and (old text).any(word => word.has_letter_or_digit()) {

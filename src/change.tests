@@ -152,7 +152,7 @@ fn expect_whole(first: Str, space: Str, second: Str, before: [Mark], after: [Mar
   }
 
   whole = unicode.words(text).join(" ")
-  expect amended(text, :insert_after(split(whole)), "x") == "{whole} x"
+  expect amended(text, :insert_after(split(whole)), "x") == "{unicode.nfc(whole)} x"
 }
 
 test "no amendment parts letters from their last full stop" (
@@ -190,7 +190,8 @@ test "an abbreviation or a number that an earlier amendment brought isn't cut ei
   (added, part) = each(("9 a.m", "a.m"), ("1\u{a0}500", "500"))
   var text = split("Say noon.")
   _ = Change { action: :replace(split("noon")), wording: split(added) }.apply(edit text)
-  expect Change { action: :strike, wording: split(part) }.locate(text) fails _
+  expect Change { action: :strike, wording: split(part) }.locate(text) fails :cuts_abbreviation(_)
+    | :cuts_number(_)
 }
 
 test "part of a number or of a compound word is never changed" {

@@ -130,10 +130,10 @@ fn Cut.takes_every_word(self) -> Bool {
 // Pairs of tokens that no amendment may part. The number is typed with a no-break space.
 const inseparables = [("a.m .", "abbreviation"), ("U.S.A .", "abbreviation"), ("12 000", "number")]
 
-// Returns the kind of pair that the sought tokens begin or end inside, wherever they are.
+// Returns the kind of the first pair that the sought tokens begin or end inside.
 fn parted(text: [Text], sought: [Text]) -> Str? {
-  for (pair, kind) in inseparables {
-    for at in 1..text.size {
+  for at in 1..text.size {
+    for (pair, kind) in inseparables {
       if "{text[at - 1]} {text[at]}" != pair { continue }
       sides = [text[..at].last_items(sought.size), text[at..].first_items(sought.size)]
       if sides.any(side => curled(side) == curled(sought)) { return kind }

@@ -84,8 +84,14 @@ pub fn describe_misfit(why: Misfit, parent: Str) -> Text {
     :ambiguous(phrase) => "\"{words.join(phrase)}\" is in {parent} more than once"
     :cuts_possessive(phrase) =>
       "\"{words.join(phrase)}\" has an apostrophe after it in {parent}, so quote the apostrophe too"
+    :cuts_abbreviation(phrase) => describe_cut(phrase, "an", "abbreviation", parent)
+    :cuts_number(phrase) => describe_cut(phrase, "a", "number", parent)
     :leaves_nothing => "it would strike every word of {parent}"
   }
+}
+
+fn describe_cut(phrase: [words.Word], article: Str, noun: Str, parent: Str) -> Text {
+  "\"{words.join(phrase)}\" would cut {article} {noun} in {parent}, so quote the whole {noun}"
 }
 
 fn warning(line: Int, message: Str) -> Problem { Problem { line, severity: :warning, message } }

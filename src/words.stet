@@ -2,7 +2,12 @@
 import unicode
 
 // A mark of punctuation is a Word of its own, which leans on what it was typed against.
-pub type Spacing = apart | joins_next | joins_previous | joins_both
+pub type Spacing =
+  | apart
+  | joins_next
+  | joins_previous
+  | joins_both
+  | continues_number  // It follows a no-break space between digits, and is printed apart.
 
 fn Spacing.leans_on_next(self) -> Bool { self is :joins_next | :joins_both }
 fn Spacing.leans_on_previous(self) -> Bool { self is :joins_previous | :joins_both }
@@ -38,12 +43,15 @@ pub fn Word.has_letter_or_digit(self) -> Bool {
 pub fn split(text: Str) -> List<Word> {
   normalized = unicode.nfc(text)
   pieces = unicode.words(normalized)
-  var words = List<Word>()
+  var words = List<Word>(), rest = normalized[..]
   for at, piece in pieces {
+    (space, after_space) = unicode.split_prefix_where(rest, c => c.is_space())
+    rest = after_space[piece.size..]
+    is_grouped = at > 0 and groups_digits(pieces[at - 1], space, piece)
     runs = runs_in(piece)
     for i, run in runs {
       if run.is_word {
-        words.push(Word(run.text))
+        words.push(Word(run.text, if i == 0 and is_grouped { :continues_number } else { :apart }))
         continue
       }
 
@@ -72,6 +80,14 @@ pub fn split(text: Str) -> List<Word> {
   }
 
   words
+}
+
+fn groups_digits(left: Str, space: Str, right: Str) -> Bool {
+  space is "\u{a0}" | "\u{202f}"
+    and left.char_list().last() is some(last)
+    and right.char_list().first() is some(first)
+    and unicode.is_digit(last)
+    and unicode.is_digit(first)
 }
 
 // A word, or the marks beside one. The two kinds alternate.
@@ -150,6 +166,26 @@ pub fn is_inside_possessive(words: [Word], at: Int) -> Bool {
     and gap(words[..at], words[at..]).is_empty()
 }
 
+// Whether that place is just before the last full stop of two or more single letters that each have
+// one, as in "a.m." and "non-U.S."
+pub fn is_inside_abbreviation(words: [Word], at: Int) -> Bool {
+  0 < at < words.size
+    and words[at].key() == "."
+    and gap(words[..at], words[at..]).is_empty()
+    and ends_in_single_letters(words[at - 1].key())
+}
+
+fn ends_in_single_letters(word: Str) -> Bool {
+  chars = " {word}".chars.filter(c => not is_combining(c))
+  [before, first, '.', second] = chars.last_items(4) else return false
+  unicode.is_letter(first) and unicode.is_letter(second) and not unicode.is_letter(before)
+}
+
+// Whether that place is a no-break space between two digits.
+pub fn is_inside_number(words: [Word], at: Int) -> Bool {
+  0 < at < words.size and words[at].spacing == :continues_number
+}
+
 fn Word.is_opening_bracket(self) -> Bool {
   @text.char_list() is [mark] and unicode.category(mark) == :open_punctuation
 }
@@ -215,7 +251,8 @@ pub spec fn spelled(words: [Word]) -> [u8] {
   last = words.last() else return []
   rest = words[..words.size - 1]
   previous = rest.last() else return last.text.bytes
-  is_apart = previous.spacing is :apart | :joins_previous and last.spacing is :apart | :joins_next
+  is_apart = previous.spacing is :apart | :continues_number | :joins_previous
+    and last.spacing is :apart | :continues_number | :joins_next
   spelled(rest) + (if is_apart { [' '] } else { [] }) + last.text.bytes
 }
 
