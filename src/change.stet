@@ -55,8 +55,14 @@ pub spec fn can_be_struck(text: [Word], phrase: [Word]) -> Bool {
   }
 }
 
-// Whether `start..end` is all of the text, or all but its marks if it has anything else.
+// Whether `start..end` has all of the text's letters and digits, or with none, all of its marks.
 fn is_every_word(text: [Word], start: Int, end: Int) -> Bool {
+  claim if text.any(word => word.has_letter_or_digit()) {
+    result == every i, word in text { start <= i < end or not word.has_letter_or_digit() }
+  } else {
+    result == (start <= 0 and end >= text.size)
+  }
+
   first = text.find_where(word => word.has_letter_or_digit()) else 0
   last = text.find_last_where(word => word.has_letter_or_digit()) else (text.size - 1)
   start <= first and last < end
