@@ -445,6 +445,7 @@ fn Meeting.recover(edit self, entry: Entry, mistake: Mistake) {
 
   labels = statement.labels()
   for at, label in labels {
+    // Each label ends up known or spoiled, and no recusal or threshold changes.
     invariant every done in labels[..at] { @knows(done) }
     invariant every known, _ in old @spoiled_labels { @spoiled_labels.has(known) }
     invariant same_terms(old @motions, @motions)
