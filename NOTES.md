@@ -1,11 +1,10 @@
 # Notes
 
 ## Open questions about the spec
-- What should become of a vote without objection when too few are present for a majority or a
-  threshold `of all members`, as when 4 of 9 are there and it needs two thirds? The ticket says that
-  such a vote needs no count to carry, but rules 2 and 11 forbid adopting it. For now it's defeated,
-  as "4 for, 0 against" would be, and gets a warning. It could instead stay open, like a vote
-  without a quorum.
+- Should a strike keep the space beside a quote or a symbol, as it does beside a bracket? The owner
+  listed the marks that keep it, and left other joins as they were. So striking `"(twice)"` from
+  `“yes”(twice) today` gives `“yes”today`, and `"(new)"` from `C++(new) code` gives `C++code`. For now
+  rule 15 is taken to allow that, as it does `rakes/hoes`, since a mark still parts the words.
 
 ## Rules that must always hold
 1. A vote taken without a quorum in the room adopts nothing, defeats nothing and changes no text.
@@ -27,6 +26,11 @@
 11. A motion with a threshold is adopted only by a vote that meets it and has a quorum.
 12. A valid recusal or threshold never changes an earlier vote, or a vote on another motion.
 13. A vote without objection is never shown with a count that the minutes don't give.
+14. No resolution is printed whose quorum rests on a departure lost in a malformed entry, or on one
+    name spaced in two ways.
+15. A strike never leaves just punctuation where there were words, and never runs together the words
+    that remain.
+16. No amendment cuts "a.m." or the like in two.
 
 ## Other rules
 - A defeat without objection gets no warning if its motion is already withheld.
@@ -85,6 +89,10 @@
   an apostrophe at a word's edge, which can't be told from a single quote, though a word that ends
   in "s" can't be named without the one after it. But these are one word each: "don't",
   "non-member", "a.m.", "Q&A", "1,500", "9:30", "1/2", "£5", "5%", "-5" and "#4".
+- "9a.m." and "non-U.S." can't be parted from their last full stop. "Ph.D." and "J. R." can. Digits
+  are only held together by a no-break space that has no other space beside it.
+- The brackets that keep a space in a strike are those of any script, round, square or curly. One
+  that a strike leaves at the edge of an amendment's words gets a space from the text that it joins.
 - A straight quote, a dash, a slash or the like at the edge of an amendment's words is printed with a
   space between it and the text that it joins. To avoid that, replace the word beside it too.
   Replacing "members'" in "members'/tenants'" leaves a space before the slash in the same way.

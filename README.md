@@ -120,6 +120,10 @@ them. So in `Rule 4(a)(i) is`, striking `"(i)"` gives `Rule 4(a) is`, and striki
 `Rule (a)(i) is`. Any other mark that was joined to the struck words closes up, as when `"old"` is
 struck from `rakes/old hoes`.
 
+Some limits remain. `etc.` can be parted from its full stop, and a number that's grouped by plain
+spaces can be cut. An amendment can also leave an extra space beside a mark, as in `and /or`. To
+avoid that, replace the word beside the mark too.
+
 ## The roll, recusals and thresholds
 
 This is examples/bylaws.txt:
@@ -190,7 +194,7 @@ is *withheld*: it isn't printed, and the output ends with a line that begins `IN
 
 | Error | What's withheld |
 |-|-|
-| A carried amendment's words are missing or ambiguous or would cut a possessive, or a count is more than those present | That motion |
+| A carried amendment's words are missing or ambiguous, or would cut a possessive, an abbreviation or a number; it strikes every word; or a count is more than those present | That motion |
 | A motion, amendment, vote or withdrawal is malformed, or its label is unknown, reused or closed | The motions that it names, and all that are open at that line |
 | A recusal or threshold is malformed, doesn't name an open motion or needs a roll that isn't there; it recuses someone who isn't on the roll or is already recused; or it's a motion's second threshold | The same |
 | An arrival or departure is malformed, impossible (as for a name that isn't on the roll) or run into another malformed entry, or a line can't be recognized | The same, and all that are voted on later |
@@ -247,8 +251,12 @@ don't rule out a crash. The rules below share three gaps, which are only tested:
 - An amendment is recorded with the parent, the action and the words that its entry gives, under a
   label that hasn't been used. Moving it changes no wording and adopts nothing.
 - A change is made exactly when the words that it names appear once, unless it would cut a
-  possessive or leave nothing at all, not even a full stop. All other words stay as they were. Which
-  places would cut a possessive is only tested.
+  possessive, an abbreviation or a number, or it strikes everything, or all that has a letter or a
+  digit. Which places would be such a cut, and what's a letter or a digit, is only tested.
+- All other words stay as they were, except for the spacing of the two beside a strike.
+- A strike leaves a letter or a digit if there was one. Between the words that remain, it keeps a
+  space that was on both sides, or that the rules above say stays. Which marks those rules cover,
+  the other joins, and strikes at the edge of a wording are only tested.
 - Swapping a word for one that matches it never changes where an amendment lands, or whether it
   fits. That `'` matches `’`, and that words must otherwise be the same, is only tested.
 - A carried amendment rewrites its parent as it stands at that vote, and no other wording. If it
@@ -277,11 +285,12 @@ include these:
 - Made-up meetings are run through the command, and its traces, report, messages and exit code are
   compared with an independent model (src/made_up.tests). They vary the quorum and the majority, and
   have rolls, recusals, thresholds, abstentions, votes without objection, punctuation, both kinds of
-  apostrophe, possessives, comments and continued lines.
+  apostrophe, possessives, abbreviations, grouped numbers, respaced names, comments and continued
+  lines.
 - With one entry garbled, such a meeting has to report that line, print no wrong resolution, and
   keep those that were adopted above it, unless the entry was a rule or the roll. Nor may it print a
-  wrong one when two entries are run together, unless the second becomes part of a wording or a
-  name. Each kind of head is tried after a stray `|`, below each kind of entry.
+  wrong one when two entries are run together, with or without a space, unless the second becomes
+  part of a wording or a name. Each kind of head is tried after a stray `|`, below each kind of entry.
 - Lists of names that are typed in many ways have to give the true head count or an error. Every mark
   in Unicode is tried against a word, and every invisible character inside one.
 - Scripts run the built program on 50,000 motions, on amendments nested 100,000 deep, on a roll of
