@@ -1,36 +1,26 @@
 # Notes
 
-## Open questions about the spec
-- Should a strike keep the space beside a quote or a symbol, as it does beside a bracket? The owner
-  listed the marks that keep it, and left other joins as they were. So striking `"(twice)"` from
-  `“yes”(twice) today` gives `“yes”today`, and `"(new)"` from `C++(new) code` gives `C++code`. For now
-  rule 15 is taken to allow that, as it does `rakes/hoes`, since a mark still parts the words.
-
 ## Rules that must always hold
 1. A vote taken without a quorum in the room adopts nothing, defeats nothing and changes no text.
-2. Nothing is adopted without the majority that the file states for it, and whatever has it is
-   adopted.
-3. An amendment changes only the words that it names. If they're missing, or appear more than once,
-   its line is reported and no place is guessed.
-4. Amendments take effect in the order they were decided, and each rewrites only its parent.
-5. An amendment that fails or is withdrawn leaves no mark on the resolution, and nor do the
-   amendments to it.
-6. A malformed line is reported by its number, and no resolution that it could have changed is
-   printed.
-7. A line that begins with an entry's head and colon is never swallowed by the entry above it.
-8. Swapping `'` for `’` in wording or in a name never changes what's adopted, where an amendment
-   lands, or how many are present.
-9. An amendment that names "members" never changes "members'".
-10. With a roll, those counted as present at a vote are exactly the members who are on it, in the
-    room and not recused from that motion, each once.
-11. A motion with a threshold is adopted only by a vote that meets it and has a quorum.
-12. A valid recusal or threshold never changes an earlier vote, or a vote on another motion.
-13. A vote without objection is never shown with a count that the minutes don't give.
-14. No resolution is printed whose quorum rests on a departure lost in a malformed entry, or on one
-    name spaced in two ways.
-15. A strike never leaves just punctuation where there were words, and never runs together the words
-    that remain.
-16. No amendment cuts "a.m." or the like in two.
+2. Nothing is adopted without a quorum and the majority that it needs, and whatever has both is
+   adopted. A motion with a threshold needs that in place of the file's majority.
+3. With a roll, those counted as present at a vote are exactly the members who are on it, in the
+   room and not recused from that motion, each once. With or without one, no resolution is printed
+   whose quorum rests on one name spaced in two ways.
+4. A valid recusal or threshold never changes an earlier vote, or a vote on another motion.
+5. A vote without objection is never shown with a count that the minutes don't give.
+6. An amendment changes only the words that it names. If they're missing, or appear more than once,
+   its line is reported and no place is guessed. One that names "members" never changes "members'",
+   and none cuts "a.m." or the like in two.
+7. A strike never leaves just punctuation where there were words, and never runs together the words
+   that remain: a space or a mark always parts them.
+8. Amendments take effect in the order they were decided, and each rewrites only its parent. One that
+   fails or is withdrawn leaves no mark on the resolution, and nor do the amendments to it.
+9. A malformed line is reported by its number, and no resolution that it could have changed is
+   printed. That includes one whose quorum rests on a departure lost in a malformed entry.
+10. A line that begins with an entry's head and colon is never swallowed by the entry above it.
+11. Swapping `'` for `’` in wording or in a name never changes what's adopted, where an amendment
+    lands, or how many are present.
 
 ## Other rules
 - A defeat without objection gets no warning if its motion is already withheld.
