@@ -33,7 +33,7 @@ spec fn is_output(output: [u8], outcome: meeting.Outcome, show_trace: Bool) -> B
   }
 }
 
-fn main() -> u8 {
+pub fn main() -> u8 {
   claim never uses Stdout except [io.write_stdout, cli.read, cli.report]
   claim io.write_stdout.calls.size <= 1
 

@@ -1,0 +1,16 @@
+// What the tests of several files have in common.
+import server/scenarios { CommandResult, run_command }
+import ./main
+
+// The usual top of a file. What's added to it begins at line 4.
+pub const opening = "quorum: 3\nmajority: simple\narrive: Ann, Bo, Cy\n"
+
+pub const expected_vote = `expected a count such as "5 for, 2 against" or `
+  + `"5 for, 2 against, 1 abstaining", or the words "without objection" alone`
+
+// Runs the command, with the minutes in a file named "in".
+pub fn expect_run(arguments: Str, minutes: Str, expected: CommandResult) {
+  scenarios.run(main.main, autostart: false, files: [("in", minutes)], () => {
+    expect run_command(arguments) == expected
+  })
+}
