@@ -125,6 +125,46 @@ test "an amendment can't cut an abbreviation or a number in two" with scenarios 
   expect_run("in", opening + business, CommandResult { exit_code: 1, stdout, stderr })
 }
 
+test "a cut only gets a warning if its amendment isn't adopted" with scenarios {
+  business = """
+    motion M1: Open at 9a.m.
+    amend A1 to M1: insert "daily" before "."
+    vote A1: 1 for, 2 against
+    vote M1: 3 for, 0 against
+    motion M2: Pay 1\u{a0}500 euros.
+    amend A2 to M2: strike "500"
+    withdraw A2
+    vote M2: 3 for, 0 against
+    """
+  stdout = """
+    Trace of M1 (adopted)
+      line 4  M1 moved: Open at 9a.m.
+      line 5  A1 moved to amend M1: insert "daily" before "."
+      line 6  A1 defeated (1 for, 2 against; 3 present)
+      line 6  A1 doesn't fit: "." would cut an abbreviation in M1, so quote the whole abbreviation
+      line 7  M1 carried (3 for, 0 against; 3 present)
+
+    Trace of M2 (adopted)
+      line  8  M2 moved: Pay 1 500 euros.
+      line  9  A2 moved to amend M2: strike "500"
+      line 10  A2 withdrawn
+      line 10  A2 doesn't fit: "500" would cut a number in M2, so quote the whole number
+      line 11  M2 carried (3 for, 0 against; 3 present)
+
+    Resolution M1 (line 7: 3 for, 0 against; 3 present)
+      Open at 9a.m.
+
+    Resolution M2 (line 11: 3 for, 0 against; 3 present)
+      Pay 1 500 euros.
+
+    """
+  stderr = "in:5: warning: A1 wasn't adopted, and at line 6 couldn't have been applied: "
+    + "\".\" would cut an abbreviation in M1, so quote the whole abbreviation\n"
+    + "in:9: warning: A2 wasn't adopted, and at line 10 couldn't have been applied: "
+    + "\"500\" would cut a number in M2, so quote the whole number\n"
+  expect_run("--trace in", opening + business, CommandResult { stdout, stderr })
+}
+
 test "a whole abbreviation or number can be named, and so can another full stop" with scenarios {
   expect_amended([
     (
@@ -190,5 +230,20 @@ test "a strike doesn't run together the words that remain" with scenarios {
     ("Rule 4(a)(i) is repealed.", `replace "(i)" with "(ii)"`, "Rule 4(a)(ii) is repealed."),
     ("Buy tools (two rakes).", `strike "two"`, "Buy tools (rakes)."),
     ("Buy rakes/old hoes.", `strike "old"`, "Buy rakes/hoes."),
+  ])
+}
+
+test "a space or a mark parts the words on each side of a change" with scenarios {
+  expect_amended([
+    ("Say “yes”(twice) today.", `strike "(twice)"`, "Say “yes”today."),
+    ("Fund C++(new) code.", `strike "(new)"`, "Fund C++code."),
+    ("Repeal rule 5\{c}(i) today.", `strike "(i)"`, "Repeal rule 5\{c} today."),
+    ("Buy garden/hand tools.", `strike "/"`, "Buy garden hand tools."),
+    (
+      "Buy a mower today.",
+      `insert ", a rake and twine" after "mower"`,
+      "Buy a mower, a rake and twine today.",
+    ),
+    ("Fund a Ph.D.", `replace "Ph.D" with "course"`, "Fund a course."),
   ])
 }

@@ -1,6 +1,6 @@
 // The recusals and the threshold that a motion may have.
 import server/scenarios { CommandResult }
-import ../helpers { expect_run }
+import ../helpers { expect_run, opening }
 
 test "a recusal holds for amendments at any depth, and for no other motion" with scenarios {
   minutes = """
@@ -144,4 +144,30 @@ test "a faulty recusal or threshold withholds what a malformed vote would" with 
 
     """
   expect_run("in", minutes, CommandResult { exit_code: 1, stdout, stderr })
+}
+
+test "a recusal needs a roll, and so does a threshold of all members" with scenarios {
+  business = """
+    motion M1: Abolish bylaw 4.
+    threshold M1: at least 2/3 of all members
+    vote M1: 3 for, 0 against
+    motion M2: Pay Bo.
+    recuse M2: Bo
+    vote M2: 2 for, 0 against
+    motion M3: Buy a mower.
+    vote M3: 3 for, 0 against
+    """
+  stdout = """
+    Resolution M3 (line 11: 3 for, 0 against; 3 present)
+      Buy a mower.
+
+    INCOMPLETE: the minutes have 2 errors. Withheld: M1, M2.
+
+    """
+  stderr = """
+    in:5: error: a share of all members needs a roll, in a line "members: NAME, NAME"
+    in:8: error: a recusal needs a roll, in a line "members: NAME, NAME"
+
+    """
+  expect_run("in", opening + business, CommandResult { exit_code: 1, stdout, stderr })
 }

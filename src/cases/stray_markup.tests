@@ -43,6 +43,28 @@ test "a lost line break doesn't hide a departure" with scenarios {
   expect_run("in", opening + business, CommandResult { exit_code: 1, stdout, stderr })
 }
 
+test "a malformed entry that ends in leave puts later votes in doubt, but not sick-leave"
+    with scenarios {
+  business = """
+    motion M1 Grant sick-leave
+    motion M2: Buy a mower.
+    vote M2: 3 for, 0 against
+    motion M3: Sell the shed.
+    vote M3: 3 for, 0 against leave
+    motion M4: Mend the gate.
+    vote M4: 2 for, 0 against
+    """
+  stdout = """
+    Resolution M2 (line 6: 3 for, 0 against; 3 present)
+      Buy a mower.
+
+    INCOMPLETE: the minutes have 2 errors. Withheld: M3, M4.
+
+    """
+  stderr = "in:4: error: expected \"motion LABEL: WORDING\"\nin:8: error: {expected_vote}\n"
+  expect_run("in", opening + business, CommandResult { exit_code: 1, stdout, stderr })
+}
+
 test "a note after a motion is an error, and isn't published" with scenarios {
   business = """
     motion M1: Go. # Bo objects
