@@ -134,7 +134,9 @@ pub spec fn Change.fits(self, text: [Word]) -> Bool {
 // Whether two wordings differ at most in their kinds of apostrophe.
 pub spec fn read_alike(a: [Word], b: [Word]) -> Bool {
   a.size == b.size and every i in 0..a.size {
-    straighten(a[i].text) == straighten(b[i].text) and a[i].spacing == b[i].spacing
+    straighten(a[i].text) == straighten(b[i].text)
+      and a[i].spacing == b[i].spacing
+      and a[i].continues_number == b[i].continues_number
   }
 }
 

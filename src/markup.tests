@@ -200,7 +200,7 @@ test "joiners that a script or an emoji needs are read, and a comment may hide a
 // What's read from a file of motions and arrivals, with its apostrophes made straight afterward.
 fn straight_reading(file: Str) -> List<Text> {
   parts: List<Text> = parse(file).flat_map(entry => match entry.statement {
-    :motion(_, wording) => wording.map(word => "{word.text} {word.spacing}")
+    :motion(_, wording) => wording.map(word => "{word.text} {word.spacing} {word.continues_number}")
     :arrive(names) => names
     :malformed(malformed) => [malformed.message]
     else => panic("the file has no other entries")

@@ -2,12 +2,7 @@
 import unicode
 
 // A mark of punctuation is a Word of its own, which leans on what it was typed against.
-pub type Spacing =
-  | apart
-  | joins_next
-  | joins_previous
-  | joins_both
-  | continues_number  // It follows a no-break space between digits, and is printed apart.
+pub type Spacing = apart | joins_next | joins_previous | joins_both
 
 fn Spacing.leans_on_next(self) -> Bool { self is :joins_next | :joins_both }
 fn Spacing.leans_on_previous(self) -> Bool { self is :joins_previous | :joins_both }
@@ -19,14 +14,17 @@ pub type Word {
   pub readonly text: Text,
   pub readonly spacing: Spacing,
 
+  // Whether it was typed after a no-break space between digits, as the "500" of "1 500" may be.
+  pub readonly continues_number: Bool,
+
   // Each amendment compares every word, so this is worked out once. Few words need it.
   straightened: Box<Text>?,
 }
   claim @key() == straighten(@text)
 
-fn Word.new(text: Str, spacing: Spacing = :apart) -> Word {
+fn Word.new(text: Str, spacing: Spacing = :apart, continues_number: Bool = false) -> Word {
   straightened = if text.contains("’") { Box.of(straighten(text)) } else { none }
-  Word { text, spacing, straightened }
+  Word { text, spacing, continues_number, straightened }
 }
 
 // Two words match if they have the same key.
@@ -51,7 +49,7 @@ pub fn split(text: Str) -> List<Word> {
     runs = runs_in(piece)
     for i, run in runs {
       if run.is_word {
-        words.push(Word(run.text, if i == 0 and is_grouped { :continues_number } else { :apart }))
+        words.push(Word(run.text, continues_number: i == 0 and is_grouped))
         continue
       }
 
@@ -183,7 +181,7 @@ fn ends_in_single_letters(word: Str) -> Bool {
 
 // Whether that place is a no-break space between two digits.
 pub fn is_inside_number(words: [Word], at: Int) -> Bool {
-  0 < at < words.size and words[at].spacing == :continues_number
+  0 < at < words.size and words[at].continues_number
 }
 
 fn Word.is_opening_bracket(self) -> Bool {
@@ -251,8 +249,7 @@ pub spec fn spelled(words: [Word]) -> [u8] {
   last = words.last() else return []
   rest = words[..words.size - 1]
   previous = rest.last() else return last.text.bytes
-  is_apart = previous.spacing is :apart | :continues_number | :joins_previous
-    and last.spacing is :apart | :continues_number | :joins_next
+  is_apart = previous.spacing is :apart | :joins_previous and last.spacing is :apart | :joins_next
   spelled(rest) + (if is_apart { [' '] } else { [] }) + last.text.bytes
 }
 
