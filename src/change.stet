@@ -1,4 +1,5 @@
 // Finds the words that an amendment names, and changes them.
+import ./inseparable { Inseparable }
 import ./words { Word, straighten }
 
 // What an amendment does with its wording. The wording is kept apart, since it's what an inner
@@ -17,9 +18,7 @@ pub data Change { action: Action, wording: List<Word> }
 pub type Misfit =
   | missing(List<Word>)
   | ambiguous(List<Word>)
-  | cuts_possessive(List<Word>)
-  | cuts_abbreviation(List<Word>)
-  | cuts_number(List<Word>)
+  | cuts(Inseparable, List<Word>)
   | leaves_nothing
 
 // The words from start up to end. An insertion's span is empty.
@@ -36,16 +35,9 @@ pub spec fn occurs_only_at(text: [Word], phrase: [Word], at: Int) -> Bool {
     and every other in 0..=text.size { other == at or not occurs_at(text, phrase, other) }
 }
 
-spec fn can_be_parted(text: [Word], at: Int) -> Bool {
-  not words.is_inside_abbreviation(text, at) and not words.is_inside_number(text, at)
-}
-
 pub spec fn can_be_named(text: [Word], phrase: [Word]) -> Bool {
   any at in 0..=text.size {
-    occurs_only_at(text, phrase, at)
-      and not words.is_inside_possessive(text, at + phrase.size)
-      and can_be_parted(text, at)
-      and can_be_parted(text, at + phrase.size)
+    occurs_only_at(text, phrase, at) and inseparable.cuts_nothing(text, at, at + phrase.size)
   }
 }
 
@@ -85,7 +77,7 @@ fn find_only(text: [Word], phrase: [Word]) -> Span {
     occurs_only_at(text, phrase, result.start) and result.end == result.start + phrase.size
   }
 
-  claim succeeds == can_be_named(text, phrase)
+  claim succeeds == any at in 0..=text.size { occurs_only_at(text, phrase, at) }
 
   var found: Size? = none
   for at in 0..text.size - phrase.size + 1 {
@@ -99,14 +91,22 @@ fn find_only(text: [Word], phrase: [Word]) -> Span {
   }
 
   start = found else fail Misfit.missing(phrase)
-  end = start + phrase.size
-  if words.is_inside_possessive(text, end) { fail Misfit.cuts_possessive(phrase) }
-  for edge in [start, end] {
-    if words.is_inside_abbreviation(text, edge) { fail Misfit.cuts_abbreviation(phrase) }
-    if words.is_inside_number(text, edge) { fail Misfit.cuts_number(phrase) }
+  Span { start, end: start + phrase.size }
+}
+
+// Returns the words that an amendment names, if it may.
+fn find_named(text: [Word], phrase: [Word]) -> Span {
+  claim succeeds == can_be_named(text, phrase)
+  claim if succeeds {
+    occurs_only_at(text, phrase, result.start) and result.end == result.start + phrase.size
   }
 
-  Span { start, end }
+  span = find_only(text, phrase)
+  if inseparable.find_cut(text, span.start, span.end) is some(kind) {
+    fail Misfit.cuts(kind, phrase)
+  }
+
+  span
 }
 
 // Whether `start..end` is the one part of the text that the change names.
@@ -164,11 +164,11 @@ pub fn Change.locate(self, text: [Word]) -> Span {
   match @action {
     :insert_at_start => empty_span(0)
     :insert_at_end => empty_span(text.size)
-    :insert_before(anchor) => empty_span(find_only(text, anchor).start)
-    :insert_after(anchor) => empty_span(find_only(text, anchor).end)
-    :replace(target) => find_only(text, target)
+    :insert_before(anchor) => empty_span(find_named(text, anchor).start)
+    :insert_after(anchor) => empty_span(find_named(text, anchor).end)
+    :replace(target) => find_named(text, target)
     :strike => {
-      span = find_only(text, @wording)
+      span = find_named(text, @wording)
       if is_every_word(text, span.start, span.end) { fail Misfit.leaves_nothing }
       span
     }
@@ -196,7 +196,8 @@ pub fn Change.apply(self, edit text: List<Word>) -> Span {
 
   // No change cuts an abbreviation or a number in two.
   claim if succeeds {
-    can_be_parted(old text, result.start) and can_be_parted(old text, result.end)
+    not inseparable.is_inside_abbreviation_or_number(old text, result.start)
+      and not inseparable.is_inside_abbreviation_or_number(old text, result.end)
   }
 
   // A strike never leaves just punctuation where there were words.

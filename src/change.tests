@@ -106,7 +106,7 @@ test "a possessive is only amended with its apostrophe" (before: List<Mark>, aft
   text = "Raise {left}{owners}{each("'", "’")}{right}"
   for (action, wording) in changes_naming(owners) {
     for rest in ["", " dues", "—dues"] {
-      expect amended(text + rest, action, wording) fails :cuts_possessive(_)
+      expect amended(text + rest, action, wording) fails :cuts(:possessive, _)
     }
 
     expect amended("{text} for {owners}", action, wording) fails :ambiguous(_)
@@ -135,7 +135,9 @@ test "an apostrophe that isn't joined to a final s stops no amendment" {
 test "a possessive that an earlier amendment made isn't cut either" {
   var text = split("Name it 'The Barn'")
   _ = Change { action: :replace(split("Barn")), wording: split("Barns") }.apply(edit text)
-  expect Change { action: :strike, wording: split("Barns") }.locate(text) fails :cuts_possessive(_)
+  expect Change { action: :strike, wording: split("Barns") }.locate(text) fails :cuts(
+    :possessive, _,
+  )
 }
 
 // No change can name either part, from near or far, though each makes another use of it ambiguous.
@@ -190,8 +192,17 @@ test "an abbreviation or a number that an earlier amendment brought isn't cut ei
   (added, part) = each(("9 a.m", "a.m"), ("1\u{a0}500", "500"))
   var text = split("Say noon.")
   _ = Change { action: :replace(split("noon")), wording: split(added) }.apply(edit text)
-  expect Change { action: :strike, wording: split(part) }.locate(text) fails :cuts_abbreviation(_)
-    | :cuts_number(_)
+  expect Change { action: :strike, wording: split(part) }.locate(text) fails :cuts(
+    :abbreviation | :number,
+    _,
+  )
+}
+
+test "of two cuts, a possessive is reported first, and then the one at the start" {
+  text = "At 9 a.m. pay 1\u{a0}500 members' dues"
+  expect amended(text, :strike, ". pay 1") fails :cuts(:abbreviation, _)
+  expect amended(text, :strike, "500 members") fails :cuts(:possessive, _)
+  expect amended("Pay 1\u{a0}500 at 9 a.m.", :strike, "500 at 9 a.m") fails :cuts(:number, _)
 }
 
 test "part of a number or of a compound word is never changed" {

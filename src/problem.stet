@@ -1,5 +1,6 @@
 // What the clerk is told about a line.
 import ./change { Misfit }
+import ./inseparable { Inseparable }
 import ./motion { Event, Motion }
 import ./voting { Rules }
 import ./words
@@ -82,16 +83,17 @@ pub fn describe_misfit(why: Misfit, parent: Str) -> Text {
   match why {
     :missing(phrase) => "\"{words.join(phrase)}\" isn't in {parent}"
     :ambiguous(phrase) => "\"{words.join(phrase)}\" is in {parent} more than once"
-    :cuts_possessive(phrase) =>
-      "\"{words.join(phrase)}\" has an apostrophe after it in {parent}, so quote the apostrophe too"
-    :cuts_abbreviation(phrase) => describe_cut(phrase, "an", "abbreviation", parent)
-    :cuts_number(phrase) => describe_cut(phrase, "a", "number", parent)
+    :cuts(kind, phrase) => "\"{words.join(phrase)}\" {describe_cut(kind, parent)}"
     :leaves_nothing => "it would strike every word of {parent}"
   }
 }
 
-fn describe_cut(phrase: [words.Word], article: Str, noun: Str, parent: Str) -> Text {
-  "\"{words.join(phrase)}\" would cut {article} {noun} in {parent}, so quote the whole {noun}"
+fn describe_cut(kind: Inseparable, parent: Str) -> Text {
+  match kind {
+    :possessive => "has an apostrophe after it in {parent}, so quote the apostrophe too"
+    :abbreviation => "would cut an abbreviation in {parent}, so quote the whole abbreviation"
+    :number => "would cut a number in {parent}, so quote the whole number"
+  }
 }
 
 fn warning(line: Int, message: Str) -> Problem { Problem { line, severity: :warning, message } }

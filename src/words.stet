@@ -1,5 +1,6 @@
 // Wording as a list of words, so that an amendment can never match part of a word.
 import unicode
+import ./inseparable
 
 // A mark of punctuation is a Word of its own, which leans on what it was typed against.
 pub type Spacing = apart | joins_next | joins_previous | joins_both
@@ -108,7 +109,7 @@ fn runs_in(piece: Str) -> List<Run> {
 }
 
 // An accent, or a part of an emoji, goes with what's before it.
-fn is_combining(c: Char) -> Bool {
+pub fn is_combining(c: Char) -> Bool {
   unicode.category(c) is :nonspacing_mark | :spacing_mark | :enclosing_mark | :format
 }
 
@@ -155,35 +156,6 @@ pub fn gap(left: [Word], right: [Word]) -> Str {
   if last.spacing.leans_on_next() or first.spacing.leans_on_previous() { "" } else { " " }
 }
 
-// Whether the place before `words[at]` is between an s and an apostrophe that's joined to it, as in
-// "members'". A closing single quote can't be told from such an apostrophe.
-pub fn is_inside_possessive(words: [Word], at: Int) -> Bool {
-  0 < at < words.size
-    and words[at - 1].key().bytes.last() is some('s' | 'S')
-    and words[at].key() == "'"
-    and gap(words[..at], words[at..]).is_empty()
-}
-
-// Whether that place is just before the last full stop of two or more single letters that each have
-// one, as in "a.m." and "non-U.S."
-pub fn is_inside_abbreviation(words: [Word], at: Int) -> Bool {
-  0 < at < words.size
-    and words[at].key() == "."
-    and gap(words[..at], words[at..]).is_empty()
-    and ends_in_single_letters(words[at - 1].key())
-}
-
-fn ends_in_single_letters(word: Str) -> Bool {
-  chars = " {word}".chars.filter(c => not is_combining(c))
-  [before, first, '.', second] = chars.last_items(4) else return false
-  unicode.is_letter(first) and unicode.is_letter(second) and not unicode.is_letter(before)
-}
-
-// Whether that place is a no-break space between two digits.
-pub fn is_inside_number(words: [Word], at: Int) -> Bool {
-  0 < at < words.size and words[at].continues_number
-}
-
 fn Word.is_opening_bracket(self) -> Bool {
   @text.char_list() is [mark] and unicode.category(mark) == :open_punctuation
 }
@@ -193,7 +165,7 @@ fn closes_at(words: [Word], at: Int) -> Bool {
   [mark] = words[at].text.char_list() else return false
   unicode.category(mark) == :close_punctuation
     or mark is '.' | ',' | ';' | ':' | '!' | '?'
-    or is_inside_possessive(words, at)
+    or inseparable.is_inside(:possessive, words, at)
 }
 
 pub spec fn has_space_at(words: [Word], at: Int) -> Bool {
