@@ -3,7 +3,7 @@ import io
 import printf
 import ./markup
 import ./meeting
-import ./problem { Problem }
+import ./problem { Problem, has_error }
 import ./report
 import ./tracing
 
@@ -47,9 +47,7 @@ pub fn main() -> u8 {
 
   // Minutes that were read only end in success if they have no error, and the report was written.
   claim result != 0 or read_minutes never called or io.write_stdout returned _
-  claim every meeting.hold(_) returned outcome {
-    result != 0 or outcome.problems.all(each => each.severity != :error)
-  }
+  claim every meeting.hold(_) returned outcome { result != 0 or not has_error(outcome.problems) }
 
   options = cli.read<Options>("minutes") catch e { return cli.report(e) }
   minutes = read_minutes(options.file) catch e { return io.report(2, "minutes: {e}") }

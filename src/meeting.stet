@@ -4,7 +4,7 @@ part meeting_terms, meeting_lemmas
 import ./change { Change }
 import ./markup { Entry, Statement }
 import ./motion { Amends, Motion, main_question }
-import ./problem { Problem }
+import ./problem { Problem, has_error }
 import ./roll
 import ./stated_rules
 import ./voting { Majority, Poll, Rules, Vote }

@@ -294,10 +294,6 @@ spec fn has_each_motion(motions: [Motion], entries: [Entry]) -> Bool {
   }
 }
 
-spec fn has_error(problems: [Problem]) -> Bool {
-  any each in problems { each.severity == :error }
-}
-
 spec fn reports_malformed(problems: [Problem], entries: [Entry]) -> Bool {
   every entry in entries {
     if entry.statement is :malformed(_) { problem.has_error_at(problems, entry.line) }

@@ -10,6 +10,10 @@ pub type Severity = error | warning
 
 pub data Problem { line: Int, severity: Severity = :error, message: Text }
 
+pub spec fn has_error(problems: [Problem]) -> Bool {
+  any each in problems { each.severity == :error }
+}
+
 pub spec fn has_error_at(problems: [Problem], line: Int) -> Bool {
   any each in problems { each.severity == :error and each.line == line }
 }

@@ -1,6 +1,7 @@
 // Words the resolutions for standard output.
 import ./meeting { Outcome }
 import ./motion { Motion, main_question }
+import ./problem { has_error }
 import ./voting { Vote }
 import ./words
 
@@ -77,7 +78,7 @@ pub fn render(outcome: Outcome) -> Text {
   // The report has the resolutions and at most one closing line, which tells of any error.
   spec listed = resolutions(outcome).map(each => each.block())
   claim result
-    == if outcome.problems.any(each => each.severity == :error) {
+    == if has_error(outcome.problems) {
       (listed + [incomplete_notice(outcome).bytes]).join("\n")
     } else if listed.is_empty() {
       "No resolutions were adopted.\n".bytes

@@ -1,7 +1,7 @@
 // Tells members apart by their names, and finds the roll that lists them.
 import unicode
 import ./markup { Entry, Keyword }
-import ./problem { Problem }
+import ./problem { Problem, has_error }
 import ./voting { Roll }
 import ./words
 
@@ -57,8 +57,7 @@ pub fn find(entries: [Entry], edit problems: List<Problem>) -> Search {
   claim if result is :found(members) { is_stated(entries, members) }
   claim (result is :absent) == is_absent(entries)
   claim if result is :faulty {
-    problems.any(each => each.severity == :error)
-      or entries.any(entry => entry.statement is :malformed(_))
+    has_error(problems) or entries.any(entry => entry.statement is :malformed(_))
   }
 
   var search: Search = :absent

@@ -1,6 +1,6 @@
 // Finds the quorum, the majority and the roll, which hold for the whole file.
 import ./markup { Entry, Keyword, Statement }
-import ./problem { Problem }
+import ./problem { Problem, has_error }
 import ./roll
 import ./voting { Quorum, Roll, Rules }
 
@@ -31,8 +31,7 @@ pub spec fn are_stated(entries: [Entry], rules: Rules) -> Bool {
 pub fn find(entries: [Entry], edit problems: List<Problem>) -> Rules? {
   claim if result is some(rules) { are_stated(entries, rules) }
   claim if result is none {
-    problems.any(each => each.severity == :error)
-      or entries.any(entry => entry.statement is :malformed(_))
+    has_error(problems) or entries.any(entry => entry.statement is :malformed(_))
   }
 
   search = roll.find(entries, edit problems)
@@ -61,7 +60,7 @@ fn only_statement(
   edit problems: List<Problem>,
 ) -> Statement? {
   claim (old problems).is_prefix_of(problems)
-  claim if result is none { problems.any(each => each.severity == :error) }
+  claim if result is none { has_error(problems) }
 
   stated = entries.filter(entry => entry.statement.keyword() == rule)
   first = stated.first() else {
