@@ -1,5 +1,5 @@
 // Plays the entries in order: who is in the room, and what is moved and decided.
-part meeting_terms, meeting_lemmas
+part meeting_spec, meeting_lemmas
 
 import ./change { Change }
 import ./markup { Entry, Statement }
@@ -116,7 +116,7 @@ pub fn hold(entries: [Entry]) -> Outcome {
   var meeting = Meeting { rules }
   for at, entry in entries {
     // The room, the recusals and the thresholds are what the entries so far make them.
-    invariant meeting.has_room_of(entries[..at]) and meeting.has_terms_of(entries[..at])
+    invariant meeting.has_room_of(entries[..at]) and meeting.has_conditions_of(entries[..at])
 
     // So whatever has been adopted was judged by the right members and the right majority.
     invariant are_carried(meeting.motions, entries, at, rules)
@@ -126,7 +126,7 @@ pub fn hold(entries: [Entry]) -> Outcome {
     spec before = meeting
     meeting.play(entry)
     proof room_follows(before, meeting, entries, at)
-    proof terms_follow(before, meeting, entries, at)
+    proof conditions_follow(before, meeting, entries, at)
     proof votes_follow(before, meeting, entries, at)
   }
 
@@ -146,8 +146,8 @@ pub fn hold(entries: [Entry]) -> Outcome {
 }
 
 fn Meeting.play(edit self, entry: Entry) {
-  claim (old self).moves_room(self, entry.statement)
-  claim (old self).moves_terms(self, entry.statement)
+  claim (old self).updates_room(self, entry.statement)
+  claim (old self).updates_conditions(self, entry.statement)
   claim (old self).adopts_by(@motions, entry.statement)
   claim if entry.statement is :malformed(_) { problem.has_error_at(@problems, entry.line) }
   claim has_each_motion(@motions, [entry])
@@ -172,8 +172,8 @@ fn Meeting.enter(edit self, entry: Entry) {
     @room.size == (old @room).size + net_arrivals(entry.statement)
   }
 
-  claim if succeeds { (old self).moves_room(self, entry.statement) }
-  claim if succeeds { (old self).moves_terms(self, entry.statement) }
+  claim if succeeds { (old self).updates_room(self, entry.statement) }
+  claim if succeeds { (old self).updates_conditions(self, entry.statement) }
   claim if fails { identical(@places, old @places) }
 
   claim if entry.statement is not :arrive(_) | :leave(_) { identical(@room, old @room) }
@@ -398,7 +398,7 @@ fn Meeting.find_open_motion(self, label: Str) -> Size {
 fn Meeting.recover(edit self, entry: Entry, mistake: Mistake) {
   proved require mistake is :new_error(_) or has_error(@problems)
   claim every i, was in old @motions { @motions[i].questions == was.questions }
-  claim (old self).moves_terms(self, entry.statement)
+  claim (old self).updates_conditions(self, entry.statement)
   claim adds_given_poll(old @motions, @motions, entry)
 
   // The only new motion is the entry's own, as it was moved.
@@ -448,7 +448,7 @@ fn Meeting.recover(edit self, entry: Entry, mistake: Mistake) {
     // Each label ends up known or spoiled, and no recusal or threshold changes.
     invariant every done in labels[..at] { @knows(done) }
     invariant every known, _ in old @spoiled_labels { @spoiled_labels.has(known) }
-    invariant same_terms(old @motions, @motions)
+    invariant same_conditions(old @motions, @motions)
 
     place = @places.get(label)
     if place is some(known) { @motions[known.motion].withhold(entry.line, error_line) }

@@ -29,22 +29,23 @@ spec fn Meeting.grows_into(self, after: Meeting) -> Bool {
 
 proof fn room_follows(before: Meeting, after: Meeting, entries: [Entry], at: Int) {
   require 0 <= at < entries.size and identical(after.rules, before.rules)
-  require before.has_room_of(entries[..at]) and before.moves_room(after, entries[at].statement)
+  require before.has_room_of(entries[..at]) and before.updates_room(after, entries[at].statement)
   claim after.has_room_of(entries[..at + 1])
 }
 
-proof fn terms_follow(before: Meeting, after: Meeting, entries: [Entry], at: Int) {
+proof fn conditions_follow(before: Meeting, after: Meeting, entries: [Entry], at: Int) {
   require 0 <= at < entries.size and before.grows_into(after)
-  require before.has_terms_of(entries[..at]) and before.moves_terms(after, entries[at].statement)
-  claim after.has_terms_of(entries[..at + 1])
+  require before.has_conditions_of(entries[..at])
+    and before.updates_conditions(after, entries[at].statement)
+  claim after.has_conditions_of(entries[..at + 1])
 }
 
 // A vote counts exactly the members who are on the roll, in the room and not recused, each once.
 proof fn counts_the_right_members(meeting: Meeting, entries: [Entry], m: Int) {
-  require 0 <= m < meeting.motions.size and not has_doubtful_terms(meeting.motions[m], entries)
+  require 0 <= m < meeting.motions.size and not has_doubtful_conditions(meeting.motions[m], entries)
   require meeting.room_error is none
     and meeting.has_room_of(entries)
-    and meeting.has_terms_of(entries)
+    and meeting.has_conditions_of(entries)
   claim present_in(meeting.room, meeting.motions[m].recused)
     == present_for(entries, meeting.motions[m].main().label, meeting.rules)
 
@@ -62,13 +63,13 @@ proof fn counts_the_right_members(meeting: Meeting, entries: [Entry], m: Int) {
 
 proof fn votes_follow(before: Meeting, after: Meeting, entries: [Entry], at: Int) {
   require 0 <= at < entries.size and before.grows_into(after)
-  require before.has_room_of(entries[..at]) and before.has_terms_of(entries[..at])
+  require before.has_room_of(entries[..at]) and before.has_conditions_of(entries[..at])
   require are_carried(before.motions, entries, at, before.rules)
   require before.adopts_by(after.motions, entries[at].statement)
   claim are_carried(after.motions, entries, at + 1, before.rules)
 
   prove every m, was in before.motions {
-    if before.room_error is none and not has_doubtful_terms(was, entries[..at]) {
+    if before.room_error is none and not has_doubtful_conditions(was, entries[..at]) {
       present_in(before.room, was.recused)
         == present_for(entries[..at], was.main().label, before.rules)
     }

@@ -1,5 +1,5 @@
 // One motion with all of its amendments, and the history of what happened to them.
-part motion_terms
+part motion_spec
 
 import ./change { Action, Change, Misfit, Span }
 import ./voting { Majority, Poll, Rules, Verdict, Vote }

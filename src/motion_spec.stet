@@ -1,4 +1,4 @@
-// The terms that the claims in motion.stet are written in. The program never runs them.
+// The definitions that the claims in motion.stet are written in. The program never runs them.
 part of motion
 
 // Whether each question but the first has an earlier parent, which lists just its own amendments.

@@ -1,4 +1,4 @@
-// The terms that the claims in meeting.stet are written in. The program never runs them.
+// The definitions that the claims in meeting.stet are written in. The program never runs them.
 part of meeting
 
 spec fn is_settled(motion: Motion) -> Bool {
@@ -59,14 +59,14 @@ spec fn is_in_room_after(statement: Statement, member: Str, was_in_room: Bool) -
   }
 }
 
-// A motion's terms are its recusals and its threshold.
-spec fn sets_terms(statement: Statement, label: Str) -> Bool {
+// A motion's conditions are its recusals and its threshold.
+spec fn sets_conditions(statement: Statement, label: Str) -> Bool {
   statement is :recuse(named, _, _) | :threshold(named, _, _) and named == label
 }
 
-spec fn has_terms(entries: [Entry], label: Str) -> Bool {
+spec fn has_conditions(entries: [Entry], label: Str) -> Bool {
   last = entries.last() else return false
-  sets_terms(last.statement, label) or has_terms(entries[..entries.size - 1], label)
+  sets_conditions(last.statement, label) or has_conditions(entries[..entries.size - 1], label)
 }
 
 spec fn recuses(statement: Statement, label: Str, member: Str) -> Bool {
@@ -74,7 +74,7 @@ spec fn recuses(statement: Statement, label: Str, member: Str) -> Bool {
 }
 
 spec fn is_recused(entries: [Entry], label: Str, member: Str) -> Bool {
-  claim if result { has_terms(entries, label) }
+  claim if result { has_conditions(entries, label) }
 
   last = entries.last() else return false
   recuses(last.statement, label, member) or is_recused(entries[..entries.size - 1], label, member)
@@ -85,7 +85,7 @@ spec fn threshold_after(statement: Statement, label: Str, was: Majority?) -> Maj
 }
 
 spec fn threshold_of(entries: [Entry], label: Str) -> Majority? {
-  claim if result is not none { has_terms(entries, label) }
+  claim if result is not none { has_conditions(entries, label) }
 
   last = entries.last() else return none
   threshold_after(last.statement, label, threshold_of(entries[..entries.size - 1], label))
@@ -107,8 +107,8 @@ spec fn majority_for(entries: [Entry], motion: Str, question: Int, rules: Rules)
 }
 
 // A recusal or a threshold that's in error has no effect, except to withhold its motion.
-spec fn has_doubtful_terms(motion: Motion, entries: [Entry]) -> Bool {
-  motion.is_withheld and has_terms(entries, motion.main().label)
+spec fn has_doubtful_conditions(motion: Motion, entries: [Entry]) -> Bool {
+  motion.is_withheld and has_conditions(entries, motion.main().label)
 }
 
 // Whether this entry carries the question, by what the entries above it say.
@@ -134,7 +134,7 @@ spec fn is_carried_at(
 // Whether each adopted question, at any depth, was carried by one of the first `count` entries.
 spec fn are_carried(motions: [Motion], entries: [Entry], count: Int, rules: Rules) -> Bool {
   0 <= count <= entries.size and every motion in motions {
-    has_doubtful_terms(motion, entries[..count]) or every q, question in motion.questions {
+    has_doubtful_conditions(motion, entries[..count]) or every q, question in motion.questions {
       if question.status == :adopted {
         any at in 0..count {
           is_carried_at(entries, at, motion.main().label, q, question.label, rules)
@@ -153,19 +153,19 @@ spec fn Meeting.has_room_of(self, entries: [Entry]) -> Bool {
 }
 
 // Whether each motion has just the recusals and the threshold that these entries give it.
-spec fn Meeting.has_terms_of(self, entries: [Entry]) -> Bool {
+spec fn Meeting.has_conditions_of(self, entries: [Entry]) -> Bool {
   every label: Text {
-    if has_terms(entries, label) { @knows(label) }
+    if has_conditions(entries, label) { @knows(label) }
   }
     and every motion in @motions {
-      has_doubtful_terms(motion, entries)
+      has_doubtful_conditions(motion, entries)
         or (motion.threshold == threshold_of(entries, motion.main().label) and every member: Text {
           motion.recused.has(member) == is_recused(entries, motion.main().label, member)
         })
     }
 }
 
-spec fn same_terms(before: [Motion], after: [Motion]) -> Bool {
+spec fn same_conditions(before: [Motion], after: [Motion]) -> Bool {
   after.size >= before.size and every m, was in before {
     identical(after[m].recused, was.recused) and after[m].threshold == was.threshold
   }
@@ -204,7 +204,7 @@ spec fn Meeting.open_motion(self, label: Str) -> Motion? {
 spec fn Meeting.knows(self, label: Str) -> Bool { @places.has(label) or @spoiled_labels.has(label) }
 
 // Whether the room has changed as the statement says, or is now in doubt.
-spec fn Meeting.moves_room(self, after: Meeting, statement: Statement) -> Bool {
+spec fn Meeting.updates_room(self, after: Meeting, statement: Statement) -> Bool {
   after.room_error is not none
     or (@room_error is none
       and after.room.size == @room.size + net_arrivals(statement)
@@ -213,14 +213,15 @@ spec fn Meeting.moves_room(self, after: Meeting, statement: Statement) -> Bool {
       }))
 }
 
-// Whether the terms have changed as the statement says, or the motions that it names are withheld.
-spec fn Meeting.moves_terms(self, after: Meeting, statement: Statement) -> Bool {
+// Whether the conditions have changed as the statement says, or the motions that it names are
+// withheld.
+spec fn Meeting.updates_conditions(self, after: Meeting, statement: Statement) -> Bool {
   every label: Text {
-    if @knows(label) or sets_terms(statement, label) { after.knows(label) }
+    if @knows(label) or sets_conditions(statement, label) { after.knows(label) }
   }
     and every m, motion in after.motions {
       if @motions.get(m) is some(was) {
-        (motion.is_withheld and sets_terms(statement, was.main().label))
+        (motion.is_withheld and sets_conditions(statement, was.main().label))
           or (motion.threshold == threshold_after(statement, was.main().label, was.threshold)
             and every member: Text {
               motion.recused.has(member)
@@ -314,7 +315,7 @@ spec fn is_explained(motion: Motion, problems: [Problem]) -> Bool {
 }
 
 // Whether the questions and the earlier votes are as they were.
-spec fn only_adds_terms(before: Motion, after: Motion) -> Bool {
+spec fn only_adds_conditions(before: Motion, after: Motion) -> Bool {
   after.questions == before.questions
     and after.is_withheld == before.is_withheld
     and after.history.size == before.history.size + 1
@@ -342,7 +343,7 @@ spec fn Meeting.plays_into(self, after: [Motion], entry: Entry) -> Bool {
       and after[place.motion].questions[place.question].status == :withdrawn
     :recuse(label, _, _) | :threshold(label, _, _) => @places.get(label) is some(place)
       and only_changes(@motions, after, place.motion)
-      and only_adds_terms(@motions[place.motion], after[place.motion])
+      and only_adds_conditions(@motions[place.motion], after[place.motion])
     :malformed(_) => false
   }
 }
