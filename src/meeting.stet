@@ -1,5 +1,8 @@
 // Plays the entries in order: who is in the room, and what is moved and decided.
-part meeting_spec, meeting_lemmas
+//
+// The parts hold only what the claims and their proofs need, and the program never runs them.
+part meeting_spec_questions, meeting_spec_room, meeting_spec_conditions, meeting_spec_votes
+part meeting_spec_errors, meeting_lemmas
 
 import ./change { Change }
 import ./markup { Entry, Statement }
