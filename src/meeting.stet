@@ -11,6 +11,7 @@ import ./problem { Problem, has_error }
 import ./roll
 import ./stated_rules
 import ./voting { Majority, Poll, Rules, Vote }
+import ./words { Word }
 
 pub data Outcome { motions: List<Motion>, problems: List<Problem> }
 
@@ -159,32 +160,43 @@ fn Meeting.play(edit self, entry: Entry) {
   @enter(entry) catch mistake { @recover(entry, mistake) }
 }
 
+// Hands the entry to the method for its kind. It fails if the entry can't be played.
 fn Meeting.enter(edit self, entry: Entry) {
+  // A vote, a withdrawal, a recusal or a threshold is refused only for a fault of its own, or a
+  // label that's in doubt.
+  claim match entry.statement {
+    :vote(label, _) | :withdraw(label) => succeeds == (old self).is_plainly_open(label)
+    :recuse(label, names, _) => succeeds == (old self).allows_recusal(label, names)
+    :threshold(label, majority, _) => succeeds == (old self).allows_threshold(label, majority)
+    else => true
+  }
+
+  // A refusal changes no motion and no label, and only blames an earlier error if there is one.
   claim if fails {
-    identical(@motions, old @motions)
-  } else {
-    (old self).plays_into(@motions, entry)
+    identical(@motions, old @motions) and identical(@places, old @places)
   }
 
   claim if fails Mistake.follows(_) {
     has_error(@problems) and entry.statement is not :malformed(_)
   }
 
-  claim @room_error == old @room_error
-  claim if succeeds {
-    @room.size == (old @room).size + net_arrivals(entry.statement)
+  // An entry that's played reaches the question that it names, and gives no label a second meaning.
+  claim if succeeds { (old self).plays_into(@motions, entry) }
+  claim if succeeds { (old self).updates_conditions(self, entry.statement) }
+  claim if succeeds and entry.statement is :motion(label, _) | :amend(label, _, _) {
+    not (old self).knows(label)
   }
 
-  claim if succeeds { (old self).updates_room(self, entry.statement) }
-  claim if succeeds { (old self).updates_conditions(self, entry.statement) }
-  claim if fails { identical(@places, old @places) }
-
-  claim if entry.statement is not :arrive(_) | :leave(_) { identical(@room, old @room) }
-
-  // Only a vote on a question adopts it, and only while it's known who is in the room.
-  claim (old self).adopts_by(@motions, entry.statement)
+  // Only an arrival or a departure changes the room. Putting it in doubt is left to `recover`.
+  claim @room_error == old @room_error
+    and if entry.statement is :arrive(_) | :leave(_) {
+      fails or (old self).has_room_after(self, entry.statement)
+    } else {
+      identical(@room, old @room)
+    }
 
   // A vote is taken on the question that it names, just as its entry records it.
+  claim if succeeds and entry.statement is :vote(_, _) { Meeting.vote called }
   claim before Meeting.vote(_, place, poll, line) {
     entry.statement is :vote(label, recorded)
       and (old @places).get(label) == place
@@ -192,71 +204,48 @@ fn Meeting.enter(edit self, entry: Entry) {
       and line == entry.line
   }
 
-  claim if succeeds and entry.statement is :vote(_, _) { Meeting.vote called }
   claim adds_given_poll(old @motions, @motions, entry)
 
-  // A label is never given a second meaning.
-  claim if succeeds and entry.statement is :motion(label, _) | :amend(label, _, _) {
-    not (old @places).has(label) and not (old @spoiled_labels).has(label)
-  }
-
-  // A vote or a withdrawal is refused only if its label isn't plainly an open question's.
-  claim if entry.statement is :vote(label, _) | :withdraw(label) {
-    succeeds
-      == ((old @places).get(label) is some(place)
-        and (old @motions)[place.motion].questions[place.question].status == :open
-        and not (old @spoiled_labels).has(label))
-  }
-
-  // A recusal or a threshold is refused only for a fault of its own, or a label that's in doubt.
-  claim match entry.statement {
-    :recuse(label, names, _) => succeeds == (old self).allows_recusal(label, names)
-    :threshold(label, majority, _) => succeeds == (old self).allows_threshold(label, majority)
-    else => true
-  }
+  // Only such a vote adopts a question, and only while it's known who is in the room.
+  claim (old self).adopts_by(@motions, entry.statement)
 
   line = entry.line
   match entry.statement {
-    :quorum(_) | :majority(_) | :members(_) => {}
-    :arrive(names) => for at, name in names {
-      invariant @rules.roll is none or every key: Text {
-        @room.has(key) == ((old @room).has(key) or roll.lists(names[..at], key))
-      }
-
-      @arrive(name)
-    }
-    :leave(names) => for at, name in names {
-      invariant @rules.roll is none or every key: Text {
-        @room.has(key) == ((old @room).has(key) and not roll.lists(names[..at], key))
-      }
-
-      @leave(name)
-    }
-    :motion(label, wording) => {
-      @check_unused(label)
-      @places[label] = Place { motion: @motions.size, question: main_question }
-      @motions.push(Motion(label, line, wording))
-    }
+    :quorum(_) | :majority(_) | :members(_) => {}  // These were read before the meeting began.
+    :arrive(names) => @arrive_all(names)
+    :leave(names) => @leave_all(names)
+    :motion(label, wording) => @move(label, wording, line)
     :amend(label, parent, change) => @amend(label, parent, change, line)
     :vote(label, poll) => @vote(@find_open(label), poll, line)
-    :withdraw(label) => {
-      place = @find_open(label)
-      @motions[place.motion].withdraw(place.question, line)
-    }
+    :withdraw(label) => @withdraw(@find_open(label), line)
     :recuse(label, names, typed) => @recuse(label, names, typed, line)
     :threshold(label, majority, typed) => @set_threshold(label, majority, typed, line)
     :malformed(malformed) => fail Mistake.new_error(malformed.message)
   }
 }
 
-// Returns the key of the member with this name. Without a roll, any name is a member's.
-fn Meeting.member(self, name: Str) -> Text {
-  key = roll.member_key(name, has_roll: @rules.roll is not none)
-  if @rules.roll is some(members) and not members.has(key) {
-    fail Mistake.new_error("{name} isn't on the roll")
-  }
+fn Meeting.arrive_all(edit self, names: [Text]) {
+  claim if succeeds { @room.size == (old @room).size + names.size }
 
-  key
+  for at, name in names {
+    invariant @rules.roll is none or every key: Text {
+      @room.has(key) == ((old @room).has(key) or roll.lists(names[..at], key))
+    }
+
+    @arrive(name)
+  }
+}
+
+fn Meeting.leave_all(edit self, names: [Text]) {
+  claim if succeeds { @room.size == (old @room).size - names.size }
+
+  for at, name in names {
+    invariant @rules.roll is none or every key: Text {
+      @room.has(key) == ((old @room).has(key) and not roll.lists(names[..at], key))
+    }
+
+    @leave(name)
+  }
 }
 
 fn Meeting.arrive(edit self, name: Str) {
@@ -289,11 +278,31 @@ fn Meeting.leave(edit self, name: Str) {
   }
 }
 
+// Returns the key of the member with this name. Without a roll, any name is a member's.
+fn Meeting.member(self, name: Str) -> Text {
+  key = roll.member_key(name, has_roll: @rules.roll is not none)
+  if @rules.roll is some(members) and not members.has(key) {
+    fail Mistake.new_error("{name} isn't on the roll")
+  }
+
+  key
+}
+
+fn Meeting.move(edit self, label: Str, wording: [Word], line: Int) {
+  @check_unused(label)
+  @places[label] = Place { motion: @motions.size, question: main_question }
+  @motions.push(Motion(label, line, wording))
+}
+
 fn Meeting.amend(edit self, label: Str, parent: Str, change: Change, line: Int) {
   @check_unused(label)
   place = @find_open(parent)
   question = @motions[place.motion].amend(place.question, label, line, change)
   @places[label] = Place { ..place, question }
+}
+
+fn Meeting.withdraw(edit self, place: Place, line: Int) {
+  @motions[place.motion].withdraw(place.question, line)
 }
 
 fn Meeting.vote(edit self, place: Place, poll: Poll, line: Int) {

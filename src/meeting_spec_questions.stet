@@ -3,6 +3,13 @@ part of meeting
 
 spec fn Meeting.knows(self, label: Str) -> Bool { @places.has(label) or @spoiled_labels.has(label) }
 
+// Whether the label is an open question's, and no error has put it in doubt.
+spec fn Meeting.is_plainly_open(self, label: Str) -> Bool {
+  @places.get(label) is some(place)
+    and @motions[place.motion].questions[place.question].status == :open
+    and not @spoiled_labels.has(label)
+}
+
 // Returns the motion that the label plainly names, if it's open.
 spec fn Meeting.open_motion(self, label: Str) -> Motion? {
   place = try @places.get(label)

@@ -38,12 +38,15 @@ spec fn Meeting.has_room_of(self, entries: [Entry]) -> Bool {
         or every member: Text { @room.has(member) == is_in_room(entries, member) }))
 }
 
+// Whether `after` has this room, changed as the statement says.
+spec fn Meeting.has_room_after(self, after: Meeting, statement: Statement) -> Bool {
+  after.room.size == @room.size + net_arrivals(statement)
+    and (@rules.roll is none or every member: Text {
+      after.room.has(member) == is_in_room_after(statement, member, @room.has(member))
+    })
+}
+
 // Whether the room has changed as the statement says, or is now in doubt.
 spec fn Meeting.updates_room(self, after: Meeting, statement: Statement) -> Bool {
-  after.room_error is not none
-    or (@room_error is none
-      and after.room.size == @room.size + net_arrivals(statement)
-      and (@rules.roll is none or every member: Text {
-        after.room.has(member) == is_in_room_after(statement, member, @room.has(member))
-      }))
+  after.room_error is not none or (@room_error is none and @has_room_after(after, statement))
 }
