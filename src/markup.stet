@@ -1,4 +1,6 @@
 // Turns a file into entries. An entry that's malformed is kept, and reading goes on after it.
+part markup_lines
+
 import unicode
 import ./change { Change }
 import ./fields { SyntaxError }
@@ -99,10 +101,6 @@ pub fn Statement.may_change_attendance(self) -> Bool {
   }
 }
 
-// A line with the lines that continue it. Its flaws are lines that couldn't be read as text, or
-// that have an entry after a stray bar.
-type Paragraph { line: Int, text: Text, flaws: List<(Int, Text)> = [] }
-
 pub fn parse(file: [u8]) -> List<Entry> {
   var entries = List<Entry>()
   for paragraph in paragraphs(file) {
@@ -144,37 +142,6 @@ fn mentions_attendance(text: Str) -> Bool {
     or last_words.last() is some("arrive" | "leave")
 }
 
-fn paragraphs(file: [u8]) -> List<Paragraph> {
-  var found = List<Paragraph>(), line = 0, can_continue = false
-  for raw in (file.strip_prefix("\u{feff}") else file).split('\n') {
-    line += 1
-    bytes = raw.strip_suffix("\r") else raw
-    decoded = bytes.utf8_lossy()
-    text = unicode.trim(decoded)
-    is_comment = text.starts_with("#")
-    var flaw = flaw_in(bytes) else if is_comment { none } else { invisible_in(text) }
-    if flaw is none and (text.is_empty() or is_comment) {
-      can_continue = false
-      continue
-    }
-
-    after_bar = text.strip_prefix("|")
-    if after_bar is some(rest) and begins_with_head(rest) {
-      found.push(Paragraph { line, text: rest })
-      flaw = flaw else "this looks like an entry, so remove the bar or break the line elsewhere"
-    } else if can_continue and after_bar is some(rest) {
-      found[found.size - 1].text.add("\n{rest}")
-    } else {
-      found.push(Paragraph { line, text })
-    }
-
-    if flaw is some(message) { found[found.size - 1].flaws.push((line, message)) }
-    can_continue = true
-  }
-
-  found
-}
-
 // A withdrawal has no colon, so it can't be told from wording such as "withdraw funds".
 fn begins_with_head(text: Str) -> Bool {
   (head, some(_)) = text.cut(':') else return false
@@ -184,38 +151,6 @@ fn begins_with_head(text: Str) -> Bool {
     else => false
   }
 }
-
-// Wording is printed to a terminal, so it mustn't be able to hide or rearrange what's shown.
-fn flaw_in(line: [u8]) -> Text? {
-  text = line.utf8() else return "this line isn't UTF-8"
-  for c in text.chars {
-    if c != '\t' and c.is_unsafe_to_print() {
-      return "this line has the control character {code_point(c)}"
-    }
-  }
-
-  none
-}
-
-// Words or names that look the same would be taken for different ones. But some scripts, and emoji,
-// are spelled with joiners and selectors.
-fn invisible_in(text: Str) -> Text? {
-  var follows_ascii = true
-  for c in text.chars {
-    if unicode.is_default_ignorable(c) {
-      is_joiner = c is '\u{200c}' | '\u{200d}' or unicode.category(c) == :nonspacing_mark
-      if follows_ascii or not is_joiner {
-        return "this line has the invisible character {code_point(c)}"
-      }
-    }
-
-    follows_ascii = Int(c) < 128 or c == '’'  // A curly apostrophe counts as a straight one.
-  }
-
-  none
-}
-
-fn code_point(c: Char) -> Text { "U+{Int(c).hex(4).upper_ascii()}" }
 
 fn parse_statement(keyword: Keyword?, head: [Str], body: Str?) -> Statement {
   known = keyword else fail unknown_line(head.first() else "")

@@ -228,7 +228,7 @@ test "a long entry in the wrong encoding doesn't keep its words again for each b
   expect labels_kept(file) == 102
 }
 
-table Line    | text: Str {
+table Shape   | text: Str {
   motion      | "motion M: a b"
   no_colon    | "motion M a b"
   continued   | "| a b"
@@ -237,7 +237,7 @@ table Line    | text: Str {
   blank       | ""
 }
 
-test "the entries never hold more labels than the file has words" (lines: List<Line>) {
+test "the entries never hold more labels than the file has words" (lines: List<Shape>) {
   file = lines.map(line => line.text).join("\n")
   expect labels_kept(file) <= file.words().count()
 }
