@@ -106,7 +106,7 @@ pub fn parse(file: [u8]) -> List<Entry> {
   for paragraph in paragraphs(file) {
     (head, body) = paragraph.text.cut(':')
     head_words = unicode.words(head)
-    keyword = Keyword.from_name(head_words.first() else "")
+    keyword = keyword_of(head_words)
     labels: List<Text> = head_words[min(1, head_words.size)..].map(word => "{word}")
 
     // Such a line may hide another, as after a bare carriage return, so its keyword isn't trusted.
@@ -142,32 +142,46 @@ fn mentions_attendance(text: Str) -> Bool {
     or last_words.last() is some("arrive" | "leave")
 }
 
-// A withdrawal has no colon, so it can't be told from wording such as "withdraw funds".
-fn begins_with_head(text: Str) -> Bool {
-  (head, some(_)) = text.cut(':') else return false
-  match unicode.words(head) {
-    ["quorum" | "majority" | "members" | "arrive" | "leave"] => true
-    ["motion" | "vote" | "recuse" | "threshold", _] | ["amend", _, "to", _] => true
-    else => false
+// Whether these words, of which the keyword is the first, are the head of its entry.
+fn Keyword.fits(self, head: [Str]) -> Bool {
+  match self {
+    :quorum | :majority | :members | :arrive | :leave => head is [_]
+    :motion | :vote | :withdraw | :recuse | :threshold => head is [_, _]
+    :amend => head is [_, _, "to", _]
   }
 }
 
+fn Keyword.has_colon(self) -> Bool { self != :withdraw }
+
+// A head with no colon doesn't count, since it can't be told from wording such as "withdraw funds".
+fn begins_with_head(text: Str) -> Bool {
+  (before_colon, some(_)) = text.cut(':') else return false
+  head = unicode.words(before_colon)
+  keyword_of(head) is some(keyword) and keyword.has_colon() and keyword.fits(head)
+}
+
+fn keyword_of(head: [Str]) -> Keyword? { Keyword.from_name(try head.first()) }
+
 fn parse_statement(keyword: Keyword?, head: [Str], body: Str?) -> Statement {
   known = keyword else fail unknown_line(head.first() else "")
-  match (known, head, body) {
-    (:quorum, [_], some(text)) => :quorum(fields.quorum(text))
-    (:majority, [_], some(text)) => :majority(fields.majority(text))
-    (:members, [_], some(text)) => :members(fields.names(text))
-    (:arrive, [_], some(text)) => :arrive(fields.names(text))
-    (:leave, [_], some(text)) => :leave(fields.names(text))
-    (:motion, [_, label], some(text)) => :motion(label, fields.motion(text))
-    (:amend, [_, label, "to", parent], some(text)) => :amend(label, parent, fields.amendment(text))
-    (:vote, [_, label], some(text)) => :vote(label, fields.poll(text))
-    (:withdraw, [_, label], none) => :withdraw(label)
-    (:recuse, [_, label], some(text)) => :recuse(label, fields.names(text), single_spaced(text))
-    (:threshold, [_, label], some(text)) =>
-      :threshold(label, fields.majority(text), single_spaced(text))
-    else => fail SyntaxError { message: "expected \"{known.form}\"" }
+  if not known.fits(head) or known.has_colon() != (body is not none) {
+    fail SyntaxError { message: "expected \"{known.form}\"" }
+  }
+
+  text = body else ""
+  match known {
+    :quorum => :quorum(fields.quorum(text))
+    :majority => :majority(fields.majority(text))
+    :members => :members(fields.names(text))
+    :arrive => :arrive(fields.names(text))
+    :leave => :leave(fields.names(text))
+    :motion => :motion(label: head[1], wording: fields.motion(text))
+    :amend => :amend(label: head[1], parent: head[3], change: fields.amendment(text))
+    :vote => :vote(label: head[1], poll: fields.poll(text))
+    :withdraw => :withdraw(label: head[1])
+    :recuse => :recuse(label: head[1], names: fields.names(text), typed: single_spaced(text))
+    :threshold =>
+      :threshold(label: head[1], majority: fields.majority(text), typed: single_spaced(text))
   }
 }
 
