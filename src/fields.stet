@@ -17,7 +17,8 @@ fn number(text: Str) -> Size {
 
 pub fn quorum(text: Str) -> StatedQuorum {
   parts = unicode.words(text)
-  if share_of(parts, "a quorum is more than none of the members") is some((share, whole)) {
+  out_of_range = "a quorum is more than none of the members, and no more than all"
+  if share_of(parts, out_of_range) is some((share, whole)) {
     if whole != "all members" { fail SyntaxError { message: "expected \"of all members\"" } }
     return :of_all_members(share)
   }
@@ -35,11 +36,11 @@ pub fn majority(text: Str) -> Majority {
     else => {}
   }
 
-  (share, whole) = share_of(parts, "a majority is more than none of the votes")
-    else fail SyntaxError {
-      message: "expected simple, two-thirds, unanimous, or a share that begins \"more than\" or "
-        + "\"at least\", as in \"at least 3/4 of members present\"",
-    }
+  out_of_range = "a majority is more than none of the votes, and no more than all"
+  (share, whole) = share_of(parts, out_of_range) else fail SyntaxError {
+    message: "expected simple, two-thirds, unanimous, or a share that begins \"more than\" or "
+      + "\"at least\", as in \"at least 3/4 of members present\"",
+  }
 
   base: Base = match whole {
     "votes cast" => :votes_cast
@@ -53,8 +54,9 @@ pub fn majority(text: Str) -> Majority {
   Majority { share, base }
 }
 
-// Reads "at least 2/3 of WHOLE" as a share and its whole. Returns none for words of another shape.
-fn share_of(parts: [Str], lower_limit: Str) -> (Share, Text)? {
+// Reads "at least 2/3 of WHOLE" as a share and its whole. Returns none for words of another shape,
+// and fails with the message `out_of_range` for a share of none, or of more than all.
+fn share_of(parts: [Str], out_of_range: Str) -> (Share, Text)? {
   comparison: Comparison = match parts {
     ["more", "than", _, "of", ..] => :more_than
     ["at", "least", _, "of", ..] => :at_least
@@ -67,7 +69,7 @@ fn share_of(parts: [Str], lower_limit: Str) -> (Share, Text)? {
   numerator = number(above)
   denominator = number(below)
   if not 0 < numerator <= denominator or (comparison == :more_than and numerator == denominator) {
-    fail SyntaxError { message: "{lower_limit}, and no more than all" }
+    fail SyntaxError { message: out_of_range }
   }
 
   (Share { comparison, numerator, denominator }, parts[4..].join(" "))
@@ -92,7 +94,7 @@ fn name(typed: Str) -> Text {
     fail SyntaxError { message: "separate names with commas alone" }
   }
 
-  if parts.first_where(is_markup) is some(word) {
+  if parts.first_where(has_stray_markup) is some(word) {
     fail SyntaxError { message: "\"{word}\" isn't part of a name, and may belong on another line" }
   }
 
@@ -109,11 +111,12 @@ fn is_separator(word: Str) -> Bool {
     or word.char_list().any(c => c is '&' | ';' | '，' | '、' | '；' | '،')
 }
 
-// A comment or an entry has strayed into the list. "#4" and "19:05" are numbers.
-fn is_markup(word: Str) -> Bool {
+// Whether a comment or an entry has strayed into the list, anywhere in this word. "#4" and "19:05"
+// are numbers, but only with the digits 0 to 9, so this refuses more than `begins_comment` does.
+fn has_stray_markup(word: Str) -> Bool {
   for at, byte in word.bytes {
-    is_before_digit = word.get(at + 1) is some(next) and next.is_digit()
-    if byte is '#' | ':' and not is_before_digit { return true }
+    is_before_ascii_digit = word.get(at + 1) is some(next) and next.is_digit()
+    if byte is '#' | ':' and not is_before_ascii_digit { return true }
   }
 
   false
@@ -179,7 +182,7 @@ pub fn motion(text: Str) -> List<Word> {
   wording(text)
 }
 
-// "#4" is a number.
+// "#4" is a number. In wording, unlike in a name, its digit may be of any script.
 fn begins_comment(word: Str) -> Bool {
   match word.char_list() {
     ['#'] => true

@@ -37,6 +37,16 @@ test "a majority that's vague or impossible is refused" {
   }
 }
 
+test "a share that's out of range is refused in the words for its rule" {
+  expect quorum("at least 0/3 of all members") fails SyntaxError {
+    message: "a quorum is more than none of the members, and no more than all",
+  }
+
+  expect majority("at least 4/3 of votes cast") fails SyntaxError {
+    message: "a majority is more than none of the votes, and no more than all",
+  }
+}
+
 test "names are separated by commas, even at a line break" {
   expect names(" Ann  Lee, Bo,\n Cy\n , Di,") == ["Ann Lee", "Bo", "Cy", "Di"]
   expect names(" Ann  Lee, Bo,\n Cy\n Di") fails SyntaxError { .. }
@@ -44,6 +54,11 @@ test "names are separated by commas, even at a line break" {
 }
 
 expect names("Plot #4, Ann (19:05)") == ["Plot #4", "Ann (19:05)"]
+
+test "a # may stand before a digit of any script in wording, but only 0 to 9 in a name" {
+  expect motion("Plot #٤") == split("Plot #٤")
+  expect names("Plot #٤") fails SyntaxError { .. }
+}
 
 // Ways to type a member, in which % stands for the member's number. The clear ones have to be read.
 table Typing    | text: Str                  | members: Int | is_clear: Bool {

@@ -82,14 +82,6 @@ pub fn Statement.new_label(self) -> Text? {
   }
 }
 
-pub fn Statement.needs_roll(self) -> Bool {
-  match self {
-    :quorum(quorum) => quorum is :of_all_members(_)
-    :majority(majority) => majority.base == :all_members
-    else => false
-  }
-}
-
 pub fn Statement.may_change_attendance(self) -> Bool {
   match self {
     :arrive(_) | :leave(_) => true
@@ -134,12 +126,18 @@ pub fn parse(file: [u8]) -> List<Entry> {
 }
 
 // Whether an arrival or a departure may have been run into the text, as by a lost line break.
-// Before a colon, its keyword may be joined to the end of anything, as in "0 againstleave: Cy".
 fn mentions_attendance(text: Str) -> Bool {
   last_words = text.split(':').map(part => unicode.words(part).last() else "")
-  before_colons = last_words[..last_words.size - 1]
-  before_colons.any(word => word.ends_with("arrive") or word.ends_with("leave"))
-    or last_words.last() is some("arrive" | "leave")
+
+  // Before a colon, its keyword may be joined to the end of anything, as in "0 againstleave: Cy".
+  has_head = last_words[..last_words.size - 1].any(
+    word => word.ends_with("arrive") or word.ends_with("leave")
+  )
+
+  // At the end of the text, its colon and its names may have been cut off. With no colon to go by,
+  // the keyword has to stand alone, so "0 against leave" counts and "Grant sick-leave" doesn't.
+  ends_in_keyword = last_words.last() is some("arrive" | "leave")
+  has_head or ends_in_keyword
 }
 
 // Whether these words, of which the keyword is the first, are the head of its entry.

@@ -73,10 +73,14 @@ fn only_statement(
     problems.push(Problem { line: again.line, message })
   }
 
-  if first.statement.needs_roll() and not has_roll {
+  if is_share_of_all_members(first.statement) and not has_roll {
     problems.push(Problem { line: first.line, message: roll.needed_by("a share of all members") })
     return none
   }
 
   if stated.size == 1 { first.statement } else { none }
+}
+
+fn is_share_of_all_members(rule: Statement) -> Bool {
+  rule is :quorum(:of_all_members(_)) or (rule is :majority(needed) and needed.base == :all_members)
 }
