@@ -1,10 +1,13 @@
 import unicode
 import ./words { split }
 
+fn applied(take text: List<Word>, action: Action, wording: Str) -> List<Word> {
+  _ = Change { action, wording: split(wording) }.apply(edit text)
+  text
+}
+
 fn amended(text: Str, action: Action, wording: Str) -> Text {
-  var result = split(text)
-  _ = Change { action, wording: split(wording) }.apply(edit result)
-  words.join(result)
+  words.join(applied(split(text), action, wording))
 }
 
 test "words are inserted, struck and replaced" {
@@ -82,9 +85,11 @@ table Mark | text: Str {
   emoji    | "❤\u{fe0f}"
 }
 
+fn typed(marks: [Mark]) -> Text { marks.map(mark => mark.text).join("") }
+
 test "no run of marks hides the word that it touches" (before: List<Mark>, after: List<Mark>) {
-  left = before.map(mark => mark.text).join("")
-  right = after.map(mark => mark.text).join("")
+  left = typed(before)
+  right = typed(after)
   expect_found(left, right)
   expect_found("the—{left}", "{right}—door")
 }
@@ -100,8 +105,8 @@ fn changes_naming(named: Str) -> List<(Action, Text)> {
 }
 
 test "a possessive is only amended with its apostrophe" (before: List<Mark>, after: List<Mark>) {
-  left = before.map(mark => mark.text).join("")
-  right = after.map(mark => mark.text).join("")
+  left = typed(before)
+  right = typed(after)
   owners = each("members", "MEMBERS", "the non-members", "the 1990s")
   text = "Raise {left}{owners}{each("'", "’")}{right}"
   for (action, wording) in changes_naming(owners) {
@@ -133,8 +138,7 @@ test "an apostrophe that isn't joined to a final s stops no amendment" {
 }
 
 test "a possessive that an earlier amendment made isn't cut either" {
-  var text = split("Name it 'The Barn'")
-  _ = Change { action: :replace(split("Barn")), wording: split("Barns") }.apply(edit text)
+  text = applied(split("Name it 'The Barn'"), :replace(split("Barn")), "Barns")
   expect Change { action: :strike, wording: split("Barns") }.locate(text) fails :cuts(
     :possessive, _,
   )
@@ -142,8 +146,8 @@ test "a possessive that an earlier amendment made isn't cut either" {
 
 // No change can name either part, from near or far, though each makes another use of it ambiguous.
 fn expect_whole(first: Str, space: Str, second: Str, before: [Mark], after: [Mark]) {
-  left = "Go {before.map(mark => mark.text).join("")}{first}"
-  right = "{second}{after.map(mark => mark.text).join("")} on"
+  left = "Go {typed(before)}{first}"
+  right = "{second}{typed(after)} on"
   text = "{left}{space}{right}"
   for named in [first, second, left[..], right[..]] {
     for (action, wording) in changes_naming(named) { expect amended(text, action, wording) fails _ }
@@ -190,8 +194,7 @@ test "other full stops and spaces stop no amendment" {
 
 test "an abbreviation or a number that an earlier amendment brought isn't cut either" {
   (added, part) = each(("9 a.m", "a.m"), ("1\u{a0}500", "500"))
-  var text = split("Say noon.")
-  _ = Change { action: :replace(split("noon")), wording: split(added) }.apply(edit text)
+  text = applied(split("Say noon."), :replace(split("noon")), added)
   expect Change { action: :strike, wording: split(part) }.locate(text) fails :cuts(
     :abbreviation | :number,
     _,
@@ -229,8 +232,8 @@ expect amended("shed", :strike, "a big shed") fails :missing(_)
 expect amended("Buy it.", :strike, "Buy it.") fails :leaves_nothing
 
 test "a strike has to leave a letter or a digit" (before: List<Mark>, after: List<Mark>) {
-  left = before.map(mark => mark.text).join("")
-  right = after.map(mark => mark.text).join("")
+  left = typed(before)
+  right = typed(after)
   word = each("shed", "7", "小屋", "٤")
   text = "{left} {word} {right} {each("", "£", "%")}"
   expect amended(text, :strike, word) fails :leaves_nothing
@@ -247,7 +250,7 @@ const closers = [")", "]", "}", "）", "s'", "S’", ".", ",", ";", ":", "!", "?
 const openers = ["(", "[", "\{", "（"]
 
 test "a strike keeps the space after a closing mark, and before a bracket" (marks: List<Mark>) {
-  inner = marks.map(mark => mark.text).join("")
+  inner = typed(marks)
   for struck in ["x", "(x)", "{inner}x", "x{inner}"] {
     for closer in closers {
       if closer is "s'" | "S’" | "." and struck.starts_with("x") { continue }  // That's one word.
@@ -274,22 +277,16 @@ test "a strike closes up beside any other mark" {
 expect amended("Members 'x b'", :strike, "x") == "Members 'b'"
 expect amended("a x,b", :strike, "x") == "a,b"
 
-fn after_strike(text: Str, struck: Str) -> List<Word> {
-  var rest = split(text)
-  _ = Change { action: :strike, wording: split(struck) }.apply(edit rest)
-  rest
-}
-
 test "what a strike leaves isn't run into words that are put beside it later" {
   for closer in closers {
-    expect words.join(after_strike("a{closer}(x)", "(x)") + split("on")) == "a{closer} on"
+    at_end = applied(split("a{closer}(x)"), :strike, "(x)")
+    expect words.join(at_end + split("on")) == "a{closer} on"
 
-    var text = after_strike("a{closer}(x)”", "(x)")
-    _ = Change { action: :insert_before(split("”")), wording: split("on") }.apply(edit text)
-    expect words.join(text) == "a{closer} on”"
+    in_quotes = applied(split("a{closer}(x)”"), :strike, "(x)")
+    expect words.join(applied(in_quotes, :insert_before(split("”")), "on")) == "a{closer} on”"
   }
 
   for opener in openers {
-    expect words.join(split("Go") + after_strike("x{opener}a", "x")) == "Go {opener}a"
+    expect words.join(split("Go") + applied(split("x{opener}a"), :strike, "x")) == "Go {opener}a"
   }
 }

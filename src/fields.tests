@@ -1,3 +1,4 @@
+import ./helpers { expected_vote }
 import ./words { split }
 
 test "a quorum is a whole number from 1" {
@@ -134,9 +135,6 @@ test "any other words are refused, and the message offers both kinds of vote" {
   )
   expect poll(text) fails SyntaxError { message: expected_vote }
 }
-
-const expected_vote = `expected a count such as "5 for, 2 against" or `
-  + `"5 for, 2 against, 1 abstaining", or the words "without objection" alone`
 
 test "each kind of amendment is read" {
   (text, action): (Str, Action) = each(

@@ -1,9 +1,9 @@
+import ./helpers { error_lines, opening, outcome_of }
 import ./words
 
 // The lines that are given begin at line 5.
 fn held(lines: [Str]) -> Outcome {
-  opening = "quorum: 3\nmajority: simple\narrive: Ann, Bo, Cy\nmotion M: Buy a shed.\n"
-  hold(markup.parse(opening + lines.join("\n")))
+  outcome_of(opening + "motion M: Buy a shed.\n" + lines.join("\n"))
 }
 
 fn Outcome.adopted(self) -> List<Text> {
@@ -38,7 +38,7 @@ test "a majority of members present is judged by all who are in the room" {
     motion M: Go.
     vote M: {in_favor} for, 0 against
     """
-  outcome = hold(markup.parse(minutes))
+  outcome = outcome_of(minutes)
   expect outcome.adopted() == expected and outcome.problems.is_empty()
 }
 
@@ -49,13 +49,13 @@ test "a comment or an entry that strays into a list of names can't make up a quo
     ("arrive: Bo\n| leave: Bo", 7),
   )
   outcome = held(["leave: Bo, Cy", arrival, carry_m])
-  expect outcome.adopted().is_empty() and outcome.error_lines() == [line]
+  expect outcome.adopted().is_empty() and error_lines(outcome) == [line]
 }
 
 test "one member who is typed in two pieces can't make up a quorum" {
   arrival = each("Bo (chair, treasurer)", "Bo\n| Okafor", "Bo Okafor, Jr.", "Bo, ...")
   outcome = held(["leave: Bo, Cy", "arrive: {arrival}", carry_m])
-  expect outcome.adopted().is_empty() and outcome.error_lines() == [6]
+  expect outcome.adopted().is_empty() and error_lines(outcome) == [6]
 }
 
 test "an invisible character can't hide a word from an amendment, or make one member two" {
@@ -66,7 +66,7 @@ test "an invisible character can't hide a word from an amendment, or make one me
     carry_a,
     carry_m,
   ])
-  expect outcome.adopted().is_empty() and outcome.error_lines() == [5]
+  expect outcome.adopted().is_empty() and error_lines(outcome) == [5]
 }
 
 test "labels that differ in their apostrophe are different labels" {
@@ -125,10 +125,6 @@ test "a record that contradicts itself is an error" {
 
 const next_motion = "motion N: Thank Ann.\nvote N: 2 for, 0 against"
 
-fn Outcome.error_lines(self) -> List<Int> {
-  @problems.filter(each => each.severity == :error).map(each => each.line)
-}
-
 test "a malformed amendment is reported once, and withholds only what was open" {
   inner = `amend B to A: strike "x"`
   outcome = held([`amend A to M: strike "shed`, inner, "withdraw B", carry_a, carry_m, next_motion])
@@ -140,40 +136,40 @@ test "once it's unknown who is in the room, no later vote is trusted" {
   hidden = "withdraw A\rleave: Bo"
   unclear = each("leve: Bo", "leave Bo", "leave: Bob", "arrive Di", "arrive: Di and Ed", hidden)
   outcome = held([carry_m, unclear, next_motion, "vote Z: 1"])
-  expect outcome.adopted() == ["Buy a shed."] and outcome.error_lines() == [6, 9]
+  expect outcome.adopted() == ["Buy a shed."] and error_lines(outcome) == [6, 9]
 }
 
 test "a departure that's run into another entry puts later votes in doubt" {
   outcome = held(["{carry_m} leave: Cy", next_motion])
-  expect outcome.adopted().is_empty() and outcome.error_lines() == [5]
+  expect outcome.adopted().is_empty() and error_lines(outcome) == [5]
 }
 
 test "a stray bar puts later votes in doubt, but not the one above it" {
   outcome = held([carry_m, "| leave: Cy", next_motion])
-  expect outcome.adopted() == ["Buy a shed."] and outcome.error_lines() == [6]
+  expect outcome.adopted() == ["Buy a shed."] and error_lines(outcome) == [6]
 }
 
 test "a late entry withholds a motion that was already adopted" {
   outcome = held([to_barn, carry_m, each(carry_a, "withdraw M", `amend B to M: strike "a"`)])
-  expect outcome.adopted().is_empty() and outcome.error_lines() == [7]
+  expect outcome.adopted().is_empty() and error_lines(outcome) == [7]
 }
 
 test "a malformed line withholds an adopted motion that it names" {
   outcome = held([carry_m, each("amend B to M: strike", "withdraw M \u{7}", "vote M 0 for")])
-  expect outcome.adopted().is_empty() and outcome.error_lines() == [6]
+  expect outcome.adopted().is_empty() and error_lines(outcome) == [6]
 }
 
 test "a label that's moved twice is an error, and neither use of it is judged" {
   again = each(`amend A to M: strike "a"`, "amend A to M: strike", "motion A: Go.", "motion A:")
   outcome = held([to_barn, again, carry_a, carry_a, carry_m])
-  expect outcome.adopted().is_empty() and outcome.error_lines() == [6]
+  expect outcome.adopted().is_empty() and error_lines(outcome) == [6]
   expect outcome.motions[0].questions.map(question => question.status) == [:adopted, :lapsed]
 }
 
 test "a motion whose label was named by an earlier error is withheld" {
   outcome = held([carry_m, "withdraw N", next_motion])
   expect outcome.motions.map(motion => motion.is_withheld) == [false, true]
-  expect outcome.error_lines() == [6]
+  expect error_lines(outcome) == [6]
 }
 
 test "a motion is withheld because of the first error that reaches it" {
@@ -184,25 +180,25 @@ test "a motion is withheld because of the first error that reaches it" {
 
 test "an amendment that's written above its motion isn't silently left out" {
   outcome = held([carry_m, `amend A to N: strike "Ann"`, carry_a, next_motion])
-  expect outcome.adopted() == ["Buy a shed."] and outcome.error_lines() == [6]
+  expect outcome.adopted() == ["Buy a shed."] and error_lines(outcome) == [6]
 }
 
 test "each reuse of a label is reported, and its votes aren't" {
   outcome = held([carry_m, "motion M: Two.", carry_m, "motion M: Three.", carry_m, next_motion])
-  expect outcome.adopted() == ["Thank Ann."] and outcome.error_lines() == [6, 8]
+  expect outcome.adopted() == ["Thank Ann."] and error_lines(outcome) == [6, 8]
 }
 
 test "nothing is judged without both rules, but malformed lines are still reported" {
-  outcome = hold(markup.parse("#\nquorum: none\narrive: Ann, Bo\n{next_motion}\nlunch"))
-  expect outcome.motions.is_empty() and outcome.error_lines() == [1, 2, 6]
+  outcome = outcome_of("#\nquorum: none\narrive: Ann, Bo\n{next_motion}\nlunch")
+  expect outcome.motions.is_empty() and error_lines(outcome) == [1, 2, 6]
   expect outcome.told()[0] == `1 error: the minutes need a line "majority: SHARE"`
-  expect hold([]).error_lines() == [1, 1]
+  expect error_lines(hold([])) == [1, 1]
 }
 
 // The lines that are given begin at line 6. Di is a member, but isn't in the room.
 fn held_with_roll(lines: [Str]) -> Outcome {
-  opening = "quorum: 3\nmajority: simple\nmembers: Ann, Bo, Cy, Di, Ed\narrive: Ann, Bo, Cy, Ed\n"
-  hold(markup.parse(opening + "motion M: Buy a shed.\n" + lines.join("\n")))
+  top = "quorum: 3\nmajority: simple\nmembers: Ann, Bo, Cy, Di, Ed\narrive: Ann, Bo, Cy, Ed\n"
+  outcome_of(top + "motion M: Buy a shed.\n" + lines.join("\n"))
 }
 
 test "with a roll, only a member comes or goes, and only once" {
@@ -224,14 +220,14 @@ test "without a roll, brackets still tell members apart" {
 test "a roll at the end gets one error, however much is wrong with it, and withholds everything" {
   lines: List<Str> = [carry_m, each("members: Ann, Bo, Cy", "members: Bo, Bo", "members Ann")]
   (outcome, line) = each((held(lines), 6), (held_with_roll(lines), 7))
-  expect outcome.motions.is_empty() and outcome.error_lines() == [line]
+  expect outcome.motions.is_empty() and error_lines(outcome) == [line]
 }
 
 test "a share of all members is an error of its own only if no line is a roll" {
   shares = "quorum: at least 1/2 of all members\nmajority: at least 1/2 of all members"
   (members, lines): (Str, List<Int>) = each(("", [1, 2]), ("members:", [3]), ("members: A, a", [3]))
-  outcome = hold(markup.parse("{shares}\n{members}\narrive: Ann, Bo\n{next_motion}"))
-  expect outcome.motions.is_empty() and outcome.error_lines() == lines
+  outcome = outcome_of("{shares}\n{members}\narrive: Ann, Bo\n{next_motion}")
+  expect outcome.motions.is_empty() and error_lines(outcome) == lines
 }
 
 test "a threshold that can't be set gets one error, and withholds what's open" {
@@ -277,12 +273,12 @@ expect held(["recuse M: Bo", carry_m]).told()
 
 test "a recusal or a threshold above its motion isn't silently left out" {
   outcome = held_with_roll([carry_m, each("recuse N: Ed", "threshold N: unanimous"), next_motion])
-  expect outcome.adopted() == ["Buy a shed."] and outcome.error_lines() == [7]
+  expect outcome.adopted() == ["Buy a shed."] and error_lines(outcome) == [7]
 }
 
 test "a recusal that's in error recuses nobody" {
   outcome = held_with_roll(["recuse M: Ed, Edd", "recuse M: Ed", "vote M: 3 for, 0 against"])
-  expect outcome.error_lines() == [6]
+  expect error_lines(outcome) == [6]
 }
 
 test "a recusal leaves an earlier vote alone, and holds for one who arrives later" {
@@ -327,14 +323,14 @@ test "a vote without objection meets a share of all members only if enough take 
   (above, status): (Str, motion.Status) =
     each(("", :adopted), ("leave: Ed", :defeated), ("recuse M: Ed", :defeated))
   outcome = held_with_roll(["threshold M: at least 4/5 of all members", above, agree_m])
-  expect outcome.motions[0].main().status == status and outcome.error_lines().is_empty()
+  expect outcome.motions[0].main().status == status and error_lines(outcome).is_empty()
 }
 
 test "a vote without objection isn't trusted where a count wouldn't be" {
   misfit = "amend A to M: strike \"hut\"\n{agree_a}"
   (above, line): (Str, Int) = each(("leave: Di", 5), (agree_m, 6), (misfit, 5))
   outcome = held([above, agree_m])
-  expect outcome.adopted().is_empty() and outcome.error_lines() == [line]
+  expect outcome.adopted().is_empty() and error_lines(outcome) == [line]
 }
 
 test "a defeat without objection gets no warning if an error has put its majority in doubt" {

@@ -1,22 +1,16 @@
 import random
+import ./helpers { error_lines, outcome_of }
 import ./made_up { Fate, Rule, made_up_meeting }
-import ./markup
-
-fn held(lines: [Text]) -> Outcome { meeting.hold(markup.parse(lines.join("\n"))) }
 
 fn printed(outcome: Outcome) -> List<Text> {
   blocks = render(outcome).split_text("\n\n").map(block => "{block.trim_end()}\n")
   blocks.filter(block => block.starts_with("Resolution "))
 }
 
-fn error_lines(outcome: Outcome) -> List<Int> {
-  outcome.problems.filter(each => each.severity == :error).map(each => each.line)
-}
-
 test "a meeting's resolutions and errors are the model's" (seed: u64) {
   var rng = random.new(seed)
   model = made_up_meeting(edit rng)
-  outcome = held(model.lines)
+  outcome = outcome_of(model.lines.join("\n"))
   expect render(outcome) == model.report()
   expect error_lines(outcome)
     == model.problems.filter(each => each.1.starts_with("error")).map(each => each.0).sorted()
@@ -32,7 +26,7 @@ test "a motion that's passed over because of an earlier error is named as withhe
     motion 3: Thank Ann.
     vote 3: 3 for, 0 against
     """
-  expect render(held([minutes])) == "INCOMPLETE: the minutes have 1 error. Withheld: 1, 3.\n"
+  expect render(outcome_of(minutes)) == "INCOMPLETE: the minutes have 1 error. Withheld: 1, 3.\n"
 }
 
 // Returns an entry that's well formed, but contradicts the rest. Other kinds just get a stray mark.
@@ -63,14 +57,15 @@ test "a garbled line is reported, and never leads to a wrong resolution" (seed: 
     else => "{entry.text.cut(':').0}:"
   }
 
-  outcome = held(lines)
+  outcome = outcome_of(lines.join("\n"))
   expect error_lines(outcome).has(entry.first_line)
   for each in printed(outcome) { expect model.resolutions().has(each) }
 
   // Nor is everything thrown away: what was adopted above it stands, if the rules can still be
   // read.
   is_rule = entry.text.cut(':').0 is "quorum" | "majority" | "members"
-  earlier = resolutions(held(model.lines)).count(each => each.line < entry.first_line)
+  earlier =
+    resolutions(outcome_of(model.lines.join("\n"))).count(each => each.line < entry.first_line)
   if is_rule {
     expect printed(outcome).is_empty()
   } else {
@@ -103,7 +98,7 @@ test "two entries that are run together never lead to a wrong resolution" (seed:
       lines[first.first_line - 1].add("{between}{second.text}")
     }
 
-    outcome = held(lines)
+    outcome = outcome_of(lines.join("\n"))
     expect error_lines(outcome).has(first.first_line + if is_stray { 1 } else { 0 })
     for each in printed(outcome) { expect model.resolutions().has(each) }
   }
@@ -122,7 +117,8 @@ test "the made-up meetings reach nested amendments, rejected votes and errors" {
   expect is_nested.count(it_is => it_is) >= 10
   expect models.count(model => model.error_count() > 0) >= 10
   expect models.count(
-    model => held(model.lines).problems.any(each => each.message.contains("quorum"))
+    model => outcome_of(model.lines.join("\n")).problems
+      .any(each => each.message.contains("quorum"))
   ) >= 10
 }
 
@@ -133,7 +129,8 @@ test "the made-up meetings adopt and defeat motions under every majority" {
     under_rule = models.filter(model => model.rule == rule)
     expect under_rule.any(model => model.resolutions().any(each => each.contains("abstaining")))
     expect under_rule.any(
-      model => held(model.lines).motions.any(each => each.main().status == :defeated)
+      model => outcome_of(model.lines.join("\n")).motions
+        .any(each => each.main().status == :defeated)
     )
   }
 }

@@ -1,14 +1,13 @@
 import random
-import ./markup
-import ./meeting
+import ./helpers { outcome_of }
 
 const sample: [u8] = embed "../examples/allotments.txt"
 const sample_with_roll: [u8] = embed "../examples/bylaws.txt"
 
 // The lines that are given begin at line 4.
 fn traced(business: Str) -> Text {
-  entries = markup.parse("quorum: 2\nmajority: simple\narrive: Ann, Bo\n{business}")
-  render(meeting.hold(entries).motions[0])
+  outcome = outcome_of("quorum: 2\nmajority: simple\narrive: Ann, Bo\n{business}")
+  render(outcome.motions[0])
 }
 
 test "a trace shows each change, and what became of every amendment" {
@@ -56,7 +55,7 @@ expect traced("motion M: Go.\nthreshold M:at least  02/3\n| of votes cast ")
 
 test "a recusal is traced as it was typed, with single spaces" {
   top = "quorum: 1\nmajority: simple\nmembers: Ann, Bo, Cy\nmotion M: Go.\n"
-  outcome = meeting.hold(markup.parse("{top}recuse M:ann,BO\t(late) ,\n|Cy, "))
+  outcome = outcome_of("{top}recuse M:ann,BO\t(late) ,\n|Cy, ")
   expect render(outcome.motions[0]).contains("  line 5  M recused: ann,BO (late) , Cy,\n")
 }
 
@@ -88,7 +87,7 @@ test "a withheld motion's trace stops at the error" {
 }
 
 test "the example with a roll reads as README.md says" {
-  outcome = meeting.hold(markup.parse(sample_with_roll))
+  outcome = outcome_of(sample_with_roll)
   expect outcome.motions.map(motion => motion.main().status) == [:adopted, :defeated]
   expect report.render(outcome) == """
     Resolution M1 (line 12: 3 for, 1 against; 4 present, not counting 1 recused)
@@ -109,7 +108,7 @@ test "no damage to a file makes the program panic" (seed: u64, bytes: List<u8>) 
     }
   }
 
-  outcome = meeting.hold(markup.parse(file))
+  outcome = outcome_of(file)
   for motion in outcome.motions { expect render(motion).starts_with("Trace of ") }
   expect report.render(outcome).contains("INCOMPLETE") == (outcome.error_count() > 0)
 }
