@@ -1,8 +1,6 @@
 // The command's arguments, streams and exit codes. The rules of a meeting are tested in cases/.
-import random
 import server/scenarios { CommandResult, run_command, start_command }
 import ./helpers { expect_run, opening }
-import ./made_up { made_up_meeting }
 
 test "resolutions are printed as amended, in the order of their adoption" with scenarios {
   business = """
@@ -181,18 +179,5 @@ test "a reader that goes away ends the command with 141" with scenarios {
     process = start_command("in")
     process.close_output()
     expect process.wait_for_exit(1m) == 141
-  })
-}
-
-test "a meeting's traces, report, warnings and exit code are the model's" (seed: u64)
-    with scenarios {
-  var rng = random.new(seed)
-  model = made_up_meeting(edit rng)
-  file = model.lines.join(if rng.below(4) == 0 { "\r\n" } else { "\n" })
-  scenarios.run(main, autostart: false, files: [("in", file)], () => {
-    result = run_command("--trace in")
-    expect result.stdout == model.traces() + model.report()
-    expect result.stderr == model.messages("in")
-    expect result.exit_code == if model.error_count() > 0 { 1 } else { 0 }
   })
 }

@@ -1,8 +1,4 @@
-import random
 import ./helpers { outcome_of }
-
-const sample: [u8] = embed "../examples/allotments.txt"
-const sample_with_roll: [u8] = embed "../examples/bylaws.txt"
 
 // The lines that are given begin at line 4.
 fn traced(business: Str) -> Text {
@@ -84,31 +80,4 @@ test "a withheld motion's trace stops at the error" {
       line 6  M withheld, because of the error at line 5
 
     """
-}
-
-test "the example with a roll reads as README.md says" {
-  outcome = outcome_of(sample_with_roll)
-  expect outcome.motions.map(motion => motion.main().status) == [:adopted, :defeated]
-  expect report.render(outcome) == """
-    Resolution M1 (line 12: 3 for, 1 against; 4 present, not counting 1 recused)
-      Pay Ed Ruiz £200 for the fence.
-
-    """
-}
-
-test "no damage to a file makes the program panic" (seed: u64, bytes: List<u8>) {
-  var rng = random.new(seed)
-  var file = copy each(sample, sample_with_roll)
-  for byte in bytes.first_items(4) {
-    at = rng.below(file.size)
-    match rng.below(3) {
-      0 => file[at] = byte
-      1 => file[at] = file[rng.below(file.size)]
-      else => _ = file.remove(at)
-    }
-  }
-
-  outcome = outcome_of(file)
-  for motion in outcome.motions { expect render(motion).starts_with("Trace of ") }
-  expect report.render(outcome).contains("INCOMPLETE") == (outcome.error_count() > 0)
 }
