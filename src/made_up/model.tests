@@ -6,7 +6,8 @@ pub type Kind = before | after | start | end | strike | replace
 
 pub type Fate = open | adopted | defeated | withdrawn | lapsed | undecided | unapplied
 
-data Cut { before: List<Text>, removed: List<Text>, after: List<Text> }
+// One place where a change could be made: what's kept before it, what goes, and the rest.
+data Placement { before: List<Text>, removed: List<Text>, after: List<Text> }
 
 pub data Item {
   line: Int,
@@ -91,27 +92,26 @@ fn Item.sought(self, wording: [Text]) -> List<Text> {
 
 fn curled(tokens: [Text]) -> List<Text> { tokens.map(token => token.replace("'", "’")) }
 
-// Returns each way of cutting the text into what's kept before the change, what goes and the rest.
-fn cuts(text: [Text], item: Item, wording: [Text]) -> List<Cut> {
-  if item.kind == :start { return [Cut { before: [], removed: [], after: text }] }
-  if item.kind == :end { return [Cut { before: text, removed: [], after: [] }] }
+// Returns each index at which the sought tokens begin.
+fn occurrences(text: [Text], sought: [Text]) -> List<Int> {
+  List
+    .filled_by(text.size, at => at)
+    .filter(at => curled(text[at..].first_items(sought.size)) == curled(sought))
+}
+
+fn placements(text: [Text], item: Item, wording: [Text]) -> List<Placement> {
+  if item.kind == :start { return [Placement { before: [], removed: [], after: text }] }
+  if item.kind == :end { return [Placement { before: text, removed: [], after: [] }] }
 
   sought = item.sought(wording)
-  var found = List<Cut>()
-  for at in 0..text.size {
-    there = text[at..].first_items(sought.size)
-    if curled(there) != curled(sought) { continue }
-    var cut = Cut { before: text[..at], removed: [], after: text[at + sought.size..] }
+  occurrences(text, sought).map(start => {
+    end = start + sought.size
     match item.kind {
-      :before => cut.after = there + cut.after
-      :after => cut.before.extend(there)
-      else => cut.removed = there
+      :before => Placement { before: text[..start], removed: [], after: text[start..] }
+      :after => Placement { before: text[..end], removed: [], after: text[end..] }
+      else => Placement { before: text[..start], removed: text[start..end], after: text[end..] }
     }
-
-    found.push(cut)
-  }
-
-  found
+  })
 }
 
 fn Model.added(self, id: Int) -> List<Text> {
@@ -122,47 +122,51 @@ fn is_all_marks(tokens: [Text]) -> Bool {
   tokens.all(token => token is "(" | ")" | "," | "." | "'" | "’" | "|")
 }
 
-fn Cut.takes_every_word(self) -> Bool {
+fn Placement.takes_every_word(self) -> Bool {
   kept = @before + @after
   kept.is_empty() or (is_all_marks(kept) and not is_all_marks(@removed))
 }
 
-// Pairs of tokens that no amendment may part. The number is typed with a no-break space.
-const inseparables = [("a.m .", "abbreviation"), ("U.S.A .", "abbreviation"), ("12 000", "number")]
+// What no amendment may cut, with the words of the message about one that would.
+table Inseparable | fault: Str                   | remedy: Str {
+  possessive      | "has an apostrophe after it" | "the apostrophe too"
+  abbreviation    | "would cut an abbreviation"  | "the whole abbreviation"
+  number          | "would cut a number"         | "the whole number"
+}
 
-// Returns the kind of the first pair that the sought tokens begin or end inside.
-fn parted(text: [Text], sought: [Text]) -> Str? {
-  for at in 1..text.size {
-    for (pair, kind) in inseparables {
-      if "{text[at - 1]} {text[at]}" != pair { continue }
-      sides = [text[..at].last_items(sought.size), text[at..].first_items(sought.size)]
-      if sides.any(side => curled(side) == curled(sought)) { return kind }
-    }
+// Returns what the place before `text[at]` is inside. The number is typed with a no-break space.
+fn inseparable_at(text: [Text], at: Int) -> Inseparable? {
+  match (try text.get(at - 1), try text.get(at)) {
+    (owner, "'" | "’") if owner.lower_ascii().ends_with("s") => :possessive
+    ("a.m" | "U.S.A", ".") => :abbreviation
+    ("12", "000") => :number
+    else => none
   }
+}
 
-  none
+// Returns what naming `start..end` would cut. A possessive only counts at the end, and comes first.
+fn cut_by(text: [Text], start: Int, end: Int) -> Inseparable? {
+  (first, last) = (inseparable_at(text, start), inseparable_at(text, end))
+  if first is none | some(:possessive) or last is some(:possessive) { last } else { first }
 }
 
 // Says why an amendment couldn't be applied to its parent as they both stand.
 fn Model.misfit(self, id: Int) -> Text? {
-  up = try @items[id].parent
-  tokens = @items[id].sought(@wording(id))
-  sought = spell(tokens)
-  is_possessive = @items[id].kind is not :start | :end
-    and sought.lower_ascii().ends_with("s")
-    and " {curled(@wording(up)).join(" ")}".contains(" {curled(tokens).join(" ")} ’")
-  match cuts(@wording(up), @items[id], @wording(id)) {
-    [] => "\"{sought}\" isn't in Q{up}"
-    [_] if is_possessive =>
-      "\"{sought}\" has an apostrophe after it in Q{up}, so quote the apostrophe too"
-    [_] if @items[id].kind is not :start | :end and parted(@wording(up), tokens) is some(kind) => {
-      article = if kind == "number" { "a" } else { "an" }
-      "\"{sought}\" would cut {article} {kind} in Q{up}, so quote the whole {kind}"
-    }
-    [cut] if @items[id].kind == :strike and cut.takes_every_word() =>
+  item = @items[id]
+  up = try item.parent
+  if item.kind is :start | :end { return none }
+
+  text = @wording(up)
+  sought = item.sought(@wording(id))
+  named = "\"{spell(sought)}\""
+  match occurrences(text, sought) {
+    [] => "{named} isn't in Q{up}"
+    [start] if cut_by(text, start, start + sought.size) is some(cut) =>
+      "{named} {cut.fault} in Q{up}, so quote {cut.remedy}"
+    [_] if item.kind == :strike and placements(text, item, sought)[0].takes_every_word() =>
       "it would strike every word of Q{up}"
     [_] => none
-    else => "\"{sought}\" is in Q{up} more than once"
+    else => "{named} is in Q{up} more than once"
   }
 }
 
@@ -170,8 +174,9 @@ fn Model.wording(self, id: Int) -> List<Text> {
   var text = copy @items[id].original
   for inner in @carried {
     if @items[inner].parent == id {
-      [cut] = cuts(text, @items[inner], @wording(inner)) else panic("it fitted when it was carried")
-      text = cut.before + @added(inner) + cut.after
+      [place] =
+        placements(text, @items[inner], @wording(inner)) else panic("it fitted when it was carried")
+      text = place.before + @added(inner) + place.after
     }
   }
 
@@ -251,21 +256,21 @@ fn Model.carry(edit self, id: Int, line: Int) {
   }
 
   if @items[id].parent is some(up) {
-    cut = cuts(@wording(up), @items[id], @wording(id))[0]
-    @tell(up, line, "changed: {marked(cut, @added(id))}")
+    place = placements(@wording(up), @items[id], @wording(id))[0]
+    @tell(up, line, "changed: {marked(place, @added(id))}")
   }
 
   @carried.push(id)
   @close(id, line, :adopted)
 }
 
-fn marked(cut: Cut, added: [Text]) -> Text {
+fn marked(place: Placement, added: [Text]) -> Text {
   var shown = List<(Text, Text)>()  // Each token, bare and with its marks.
   for (run, opening, closing) in [
-    (copy cut.before.last_items(8), "", ""),
-    (copy cut.removed, "[-", "-]"),
+    (copy place.before.last_items(8), "", ""),
+    (copy place.removed, "[-", "-]"),
     (copy added, "\{+", "+}"),
-    (copy cut.after.first_items(8), "", ""),
+    (copy place.after.first_items(8), "", ""),
   ] {
     for at, token in run {
       shown.push(
@@ -277,12 +282,12 @@ fn marked(cut: Cut, added: [Text]) -> Text {
     }
   }
 
-  var text = if cut.before.size > 8 { "... " } else { "" }
+  var text = if place.before.size > 8 { "... " } else { "" }
   for at, (token, with_marks) in shown {
     text.add("{if at > 0 { gap(shown[at - 1].0, token) } else { "" }}{with_marks}")
   }
 
-  if cut.after.size > 8 { "{text} ..." } else { text }
+  if place.after.size > 8 { "{text} ..." } else { text }
 }
 
 fn Model.close(edit self, id: Int, line: Int, fate: Fate) {
@@ -363,7 +368,7 @@ fn phrase(edit rng: random.Rng, most: Int) -> List<Text> {
       2 => tokens.append([word, "."])
       3 => tokens.push(retyped("o'w{rng.below(2)}'s", edit rng))
       4 => tokens.append([["ws", "WS"][rng.below(2)], retyped("'", edit rng)])
-      5 => tokens.append(inseparables[rng.below(inseparables.size)].0.words().map(t => "{t}"))
+      5 => tokens.append(["a.m .", "U.S.A .", "12 000"][rng.below(3)].words().map(t => "{t}"))
       else => tokens.push(word)
     }
   }
