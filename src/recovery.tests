@@ -1,7 +1,7 @@
 // Damages sound minutes, and checks that the damage is reported and leads to no wrong resolution.
 import random
 import ./helpers { error_lines, outcome_of }
-import ./made_up/model { made_up_meeting }
+import ./made_up/drawing { made_up_meeting }
 import ./meeting { Outcome }
 import ./report
 import ./tracing
@@ -26,9 +26,9 @@ fn slip(entry: Str) -> Text {
 
 test "a garbled line is reported, and never leads to a wrong resolution" (seed: u64) {
   var rng = random.new(seed)
-  model = made_up_meeting(edit rng)
-  var lines = copy model.lines
-  entry = model.entries[rng.below(model.entries.size)]
+  made = made_up_meeting(edit rng)
+  var lines = copy made.lines
+  entry = made.entries[rng.below(made.entries.size)]
   for at in entry.first_line..entry.last_line { lines[at] = "" }
   lines[entry.first_line - 1] = match rng.below(6) {
     0 => "x{entry.text}"
@@ -41,27 +41,27 @@ test "a garbled line is reported, and never leads to a wrong resolution" (seed: 
 
   outcome = outcome_of(lines.join("\n"))
   expect error_lines(outcome).has(entry.first_line)
-  for each in printed(outcome) { expect model.resolutions().has(each) }
+  for each in printed(outcome) { expect made.model.resolutions().has(each) }
 
   // Nor is everything thrown away: what was adopted above it stands, if the rules can still be
   // read.
   is_rule = entry.text.cut(':').0 is "quorum" | "majority" | "members"
-  sound = outcome_of(model.lines.join("\n"))
+  sound = outcome_of(made.file())
   earlier = report.resolutions(sound).count(each => each.line < entry.first_line)
   if is_rule {
     expect printed(outcome).is_empty()
   } else {
-    expect printed(outcome).first_items(earlier) == model.resolutions()[..earlier]
+    expect printed(outcome).first_items(earlier) == made.model.resolutions()[..earlier]
   }
 }
 
 test "two entries that are run together never lead to a wrong resolution" (seed: u64) {
   var rng = random.new(seed)
-  model = made_up_meeting(edit rng)
+  made = made_up_meeting(edit rng)
   between = each(" ", "")
   for _ in 0..8 {
-    at = rng.below(model.entries.size - 1)
-    (first, second) = (model.entries[at], model.entries[at + 1])
+    at = rng.below(made.entries.size - 1)
+    (first, second) = (made.entries[at], made.entries[at + 1])
 
     is_continued = rng.below(2) == 0
     is_stray = is_continued and not second.text.starts_with("withdraw")
@@ -71,7 +71,7 @@ test "two entries that are run together never lead to a wrong resolution" (seed:
     if first.text.starts_with("motion") and not is_stray { continue }
     if has_names and not is_continued { continue }
 
-    var lines = copy model.lines
+    var lines = copy made.lines
     for line in first.first_line..second.last_line { lines[line] = "" }
     lines[first.first_line - 1] = first.text
     if is_continued {
@@ -82,7 +82,7 @@ test "two entries that are run together never lead to a wrong resolution" (seed:
 
     outcome = outcome_of(lines.join("\n"))
     expect error_lines(outcome).has(first.first_line + if is_stray { 1 } else { 0 })
-    for each in printed(outcome) { expect model.resolutions().has(each) }
+    for each in printed(outcome) { expect made.model.resolutions().has(each) }
   }
 }
 

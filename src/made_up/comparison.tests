@@ -4,12 +4,14 @@ import server/scenarios { run_command }
 import ../helpers { error_lines, outcome_of }
 import ../main
 import ../report
-import ./model { Fate, Rule, made_up_meeting }
+import ./drawing { MadeUp, made_up_meeting }
+import ./model { Fate, Rule }
 
 test "a meeting's resolutions and errors are the model's" (seed: u64) {
   var rng = random.new(seed)
-  model = made_up_meeting(edit rng)
-  outcome = outcome_of(model.lines.join("\n"))
+  made = made_up_meeting(edit rng)
+  model = made.model
+  outcome = outcome_of(made.file())
   expect report.render(outcome) == model.report()
   expect error_lines(outcome)
     == model.problems.filter(each => each.1.starts_with("error")).map(each => each.0).sorted()
@@ -18,8 +20,9 @@ test "a meeting's resolutions and errors are the model's" (seed: u64) {
 test "a meeting's traces, report, warnings and exit code are the model's" (seed: u64)
     with scenarios {
   var rng = random.new(seed)
-  model = made_up_meeting(edit rng)
-  file = model.lines.join(if rng.below(4) == 0 { "\r\n" } else { "\n" })
+  made = made_up_meeting(edit rng)
+  model = made.model
+  file = made.lines.join(if rng.below(4) == 0 { "\r\n" } else { "\n" })
   scenarios.run(main.main, autostart: false, files: [("in", file)], () => {
     result = run_command("--trace in")
     expect result.stdout == model.traces() + model.report()
@@ -28,9 +31,15 @@ test "a meeting's traces, report, warnings and exit code are the model's" (seed:
   })
 }
 
-test "the made-up meetings reach nested amendments, rejected votes and errors" {
+// The same meetings on every run.
+fn usual_meetings(count: Int) -> List<MadeUp> {
   var rng = random.new(1)
-  models = List.filled_by(100, _ => made_up_meeting(edit rng))
+  List.filled_by(count, _ => made_up_meeting(edit rng))
+}
+
+test "the made-up meetings reach nested amendments, rejected votes and errors" {
+  meetings = usual_meetings(100)
+  models = meetings.map(made => made.model)
   is_nested = models.map(model => model.carried.any(id => {
     model.items[id].parent is some(up)
       and model.items[up].parent is not none
@@ -40,29 +49,24 @@ test "the made-up meetings reach nested amendments, rejected votes and errors" {
 
   expect is_nested.count(it_is => it_is) >= 10
   expect models.count(model => model.error_count() > 0) >= 10
-  expect models.count(
-    model => outcome_of(model.lines.join("\n")).problems
-      .any(each => each.message.contains("quorum"))
+  expect meetings.count(
+    made => outcome_of(made.file()).problems.any(each => each.message.contains("quorum"))
   ) >= 10
 }
 
 test "the made-up meetings adopt and defeat motions under every majority" {
-  var rng = random.new(1)
-  models = List.filled_by(100, _ => made_up_meeting(edit rng))
+  meetings = usual_meetings(100)
   for rule in Rule.all {
-    under_rule = models.filter(model => model.rule == rule)
-    expect under_rule.any(model => model.resolutions().any(each => each.contains("abstaining")))
+    under_rule = meetings.filter(made => made.model.rule == rule)
+    expect under_rule.any(made => made.model.resolutions().any(each => each.contains("abstaining")))
     expect under_rule.any(
-      model => outcome_of(model.lines.join("\n")).motions
-        .any(each => each.main().status == :defeated)
+      made => outcome_of(made.file()).motions.any(each => each.main().status == :defeated)
     )
   }
 }
 
 test "the made-up meetings reach every kind of warning and step" {
-  var rng = random.new(1)
-  models = List.filled_by(100, _ => made_up_meeting(edit rng))
-  told = models.map(model => model.messages("in") + model.traces())
+  told = usual_meetings(100).map(made => made.model.messages("in") + made.model.traces())
   for part in [
     "adds up to",
     "can't be applied",
@@ -95,8 +99,7 @@ test "the made-up meetings reach every kind of warning and step" {
 }
 
 test "the made-up meetings adopt and defeat motions with thresholds and recusals" {
-  var rng = random.new(1)
-  items = List.filled_by(1000, _ => made_up_meeting(edit rng)).flat_map(model => model.items)
+  items = usual_meetings(1000).flat_map(made => made.model.items)
   for fate in [Fate.adopted, Fate.defeated] {
     decided = items.filter(item => item.fate == fate)
     for rule in Rule.all { expect decided.any(item => item.threshold == rule) }
