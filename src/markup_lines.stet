@@ -2,7 +2,7 @@
 part of markup
 
 // A line that has a flaw couldn't be read as text, or has an entry after a stray bar.
-type Line { text: Text, flaw: Text? }
+type Line { text: Str, flaw: Text? }
 
 // A line with the lines that continue it. Each flaw is given with the number of its own line.
 type Paragraph { line: Int, text: Text, flaws: List<(Int, Text)> = [] }
@@ -11,7 +11,9 @@ fn paragraphs(file: [u8]) -> List<Paragraph> {
   var found = List<Paragraph>(), number = 0, can_continue = false
   for raw in (file.strip_prefix("\u{feff}") else file).split('\n') {
     number += 1
-    Line { text, flaw } = without_stray_bar(decode(raw.strip_suffix("\r") else raw))
+    bytes = raw.strip_suffix("\r") else raw
+    decoded = bytes.utf8_lossy()
+    Line { text, flaw } = without_stray_bar(read_line(bytes, decoded))
     if flaw is none and (text.is_empty() or is_comment(text)) {
       can_continue = false
       continue
@@ -32,8 +34,8 @@ fn paragraphs(file: [u8]) -> List<Paragraph> {
 
 fn is_comment(text: Str) -> Bool { text.starts_with("#") }
 
-fn decode(bytes: [u8]) -> Line {
-  decoded = bytes.utf8_lossy()
+// The caller keeps the decoded text, so that the line can borrow it and isn't copied again.
+fn read_line(bytes: [u8], decoded: Str) -> Line {
   text = unicode.trim(decoded)
   Line { text, flaw: flaw_in(bytes) else if is_comment(text) { none } else { invisible_in(text) } }
 }
