@@ -1,13 +1,13 @@
 # minutes
 
-Reads meeting minutes in a plain-text markup, and prints the adopted resolutions in their final
-wording. Build it with `stet release -o out/minutes`.
+This command is for the clerk of a council or a club. You write a meeting's minutes in a plain-text
+markup, and it prints the resolutions that were adopted, in their final wording. It applies
+amendments in the order that they were decided, and rejects any vote that lacked a quorum. If a line
+is malformed or an amendment is ambiguous, it reports the line and doesn't guess.
 
-    out/minutes examples/allotments.txt           # the resolutions, in the order of their adoption
-    out/minutes --trace examples/allotments.txt   # and first, how each motion changed
-    out/minutes - < examples/allotments.txt
+## Running it
 
-That file is:
+The file examples/allotments.txt records a short meeting:
 
     # Riverside Allotment Society, 4 March 2027
     quorum: 4
@@ -31,37 +31,38 @@ That file is:
     arrive: Ed Ruiz
     vote M2: 2 for, 2 against
 
-It gives a warning on standard error, and one resolution:
+From the top of this project, build the command and run it on that file:
+
+    stet release -o out/minutes
+    out/minutes examples/allotments.txt
+
+It prints a warning on standard error, and one resolution:
 
     examples/allotments.txt:19: warning: the vote on M2 is rejected: 3 present, and the quorum is 4
     Resolution M1 (line 15: 4 for, 1 against; 5 present)
       The society shall buy two electric mowers for at most £300.
 
-The trace has a line for each step, and marks what was `[-struck-]` and `{+inserted+}`:
+M2 isn't printed, because its first vote had no quorum and its second was a tie.
+
+To see how each motion changed, run `out/minutes --trace examples/allotments.txt`. The trace comes
+before the resolutions. It has a line for each step, and marks what was `[-struck-]` and
+`{+inserted+}`, as in these three:
 
     line 11  A1 changed: two {+electric+} mowers
     line 12  A1 carried (3 for, 1 against, 1 abstaining; 5 present)
     line 12  M1 changed: The society shall buy [-a mower-] {+two electric mowers+} for at most £300.
 
+To read standard input, give `-` in place of the file's name.
+
 The exit code is 0 if there are no errors (warnings are allowed), 1 for errors in the minutes, 2 for
-a bad command line or a file that can't be read, and 3 if the output couldn't be written.
+a bad command line or a file that can't be read, and 3 if the output couldn't be written. Some slips
+get no error, so read [the limits](#limits) before you rely on the result.
 
 ## The markup
 
 A file is UTF-8, with one entry on each line, in the order that things happened. Indentation and
 blank lines mean nothing. A line that begins with `#` is a comment, and one that begins with `|`
-continues the line directly above it.
-
-A comment needs a line of its own. So a motion is malformed if it has a `#` that isn't followed by a
-digit, and that follows a space or begins the wording or a continued line. That refuses
-`the # of plots` too. `#4`, `C#` and `"#SaveOurShed"` are wording, and so is any `#` inside an
-amendment's quotes. A note with no space before it, as in `Go.# note`, is printed as wording.
-
-A `|` line is an error if it begins with the whole head of an entry, colon included, as `| leave: Bo`
-and `| vote M1: ...` do, even inside an amendment's quotes. It counts as a line that can't be
-recognized, and the entry above is read without it. Remove the bar, or break the line elsewhere.
-Further along a line, as in `annual leave: 20 days`, such words are wording. So is `| withdraw A1`,
-which has no colon.
+continues the line directly above it. Keywords are in lower case.
 
 | Entry | Meaning |
 |-|-|
@@ -83,6 +84,11 @@ A majority is `more than N/D` or `at least N/D`, and then `of votes cast` (for a
 `two-thirds` is at least 2/3 of them, and `unanimous` is all of them. A quorum may be a share
 `of all members` too, and is then the smallest whole number that meets it.
 
+A vote without a quorum leaves its motion or amendment open, to be put again when enough are in the
+room. One that has been decided or withdrawn can't be reopened, so move it again under a new label.
+
+An amendment makes one of these changes to its parent, which is the motion or amendment that it names:
+
 | CHANGE | What an amendment to it rewrites |
 |-|-|
 | `insert "new" before "old"`, or `after "old"`, `at start` or `at end` | `new` |
@@ -91,38 +97,7 @@ A majority is `more than N/D` or `at least N/D`, and then `of votes cast` (for a
 
 The `old` words have to appear exactly once in the parent, as it reads when the amendment is decided.
 They match whole words, in the same case, so `"500"` isn't in `$1,500`. If they're ambiguous, quote
-more: `replace "the shed" with "shed"`. Inside quotes, write `\"` for `"` and `\\` for `\`.
-
-`'` and `’` match each other in those words and in names, and each word is printed as it was typed.
-Names that differ only in their spaces, or in having none, are one member's, as `J. R. Lee` and
-`J.R.Lee` are. Labels are compared exactly.
-
-A possessive can't be cut in two. If the `old` words end in `s` or `S`, and an apostrophe is joined
-to their end, the amendment doesn't fit, whatever its kind. Quote the apostrophe too:
-`replace "members'" with "committee's"`. That goes for a closing single quote as well, as in
-`'The Barns'`. Such a place still counts toward making the words ambiguous.
-
-Nor can an abbreviation or a number be cut. An amendment of any kind doesn't fit if its `old` words
-begin or end at either of these places, which also count toward making them ambiguous:
-- just before the last full stop of two or more single letters that each have one, as in `a.m.` and
-  `U.S.A.`;
-- at a no-break space (U+00A0 or U+202F) between two digits.
-
-Quote the whole, as in `insert "sharp" after "9 a.m."`. A plain space matches a no-break one, and is
-printed for it.
-
-At any depth, a strike doesn't fit if its parent has a letter or a digit, and would be left with
-none. Words can still be replaced with a mark, and wording that's only marks can still be amended.
-
-A space after the struck words stays if they directly follow a closing bracket, a possessive's
-apostrophe or one of `. , ; : ! ?`. A space before them stays if an opening bracket directly follows
-them. So in `Rule 4(a)(i) is`, striking `"(i)"` gives `Rule 4(a) is`, and striking `"4"` gives
-`Rule (a)(i) is`. Any other mark that was joined to the struck words closes up, as when `"old"` is
-struck from `rakes/old hoes`.
-
-Some limits remain. `etc.` can be parted from its full stop, and a number that's grouped by plain
-spaces can be cut. An amendment can also leave an extra space beside a mark, as in `and /or`. To
-avoid that, replace the word beside the mark too.
+more, as in `replace "the shed" with "shed"`. Inside quotes, write `\"` for `"` and `\\` for `\`.
 
 ## The roll, recusals and thresholds
 
@@ -151,9 +126,7 @@ The quorum comes to 4. M2 needs 4 of the 6 members and is defeated, so there's o
       Pay Ed Ruiz £200 for the fence.
 
 With a roll, only those on it can arrive or leave, so guests go in a comment. Anything in round
-brackets is ignored when names are compared. **The roll itself is taken on trust,** so check it:
-`members: Ann Lee, Chair` lists two members, and one too many or too few changes every share of all
-members.
+brackets is ignored when names are compared.
 
 A recused member doesn't count toward the quorum, toward `members present` or toward the most that a
 count may add up to, but still counts among `all members` and for other motions. They needn't be in
@@ -201,14 +174,100 @@ is *withheld*: it isn't printed, and the output ends with a line that begins `IN
 | The quorum or the majority is missing, malformed or stated twice, or is a share of all members with no roll | Everything |
 | The roll is malformed, late or a second one, or lists a member twice | Everything |
 
-A malformed entry with `arrive` or `leave` before a colon is an error in attendance, whatever is
-joined to the front of that word, as in `0 againstleave: Cy`. In a sound motion or amendment, such
-words are wording.
-
 Votes that come after an error in attendance aren't judged, and nor are lines about a motion or an
 amendment that couldn't be read. So mending one error may uncover another.
 
+## Fine points
+
+### Comments and entries that are out of place
+
+A comment needs a line of its own. So a motion is malformed if it has a `#` that isn't followed by a
+digit, and that follows a space or begins the wording or a continued line. That refuses
+`the # of plots` too. `#4`, `C#` and `"#SaveOurShed"` are wording, and so is any `#` inside an
+amendment's quotes.
+
+A `|` line is an error if it begins with the whole head of an entry, colon included, as `| leave: Bo`
+and `| vote M1: ...` do, even inside an amendment's quotes. It counts as a line that can't be
+recognized, and the entry above is read without it. Remove the bar, or break the line elsewhere.
+
+A malformed entry with `arrive` or `leave` before a colon is an error in attendance, whatever is
+joined to the front of that word, as in `0 againstleave: Cy`. So is one whose last word is `arrive`
+or `leave`. In a sound motion or amendment, such words are wording, as in `annual leave: 20 days`.
+
+### Apostrophes and names
+
+`'` and `’` match each other in an amendment's `old` words and in names, and each word is printed as
+it was typed. Names are compared without regard to case or spacing, so `J. R. Lee` and `j.r.lee` are
+one member. Labels are compared exactly.
+
+### Possessives, abbreviations and numbers
+
+An amendment of any kind doesn't fit if its `old` words would cut one of these:
+- They can't end in `s` or `S` if an apostrophe is joined to their end. Quote the apostrophe too, as
+  in `replace "members'" with "committee's"`. That goes for the closing quote of `'The Barns'` too.
+- They can't begin or end just before the last full stop of two or more single letters that each
+  have one, as in `a.m.`, `9a.m.` and `non-U.S.` Quote the whole, as in
+  `insert "sharp" after "9 a.m."`.
+- They can't begin or end at a no-break space (U+00A0 or U+202F) that stands alone between two
+  digits. A plain space matches a no-break one, and is printed for it.
+
+Such a place still counts toward making the words ambiguous.
+
+### What a strike leaves
+
+At any depth, a strike doesn't fit if it takes the whole of its parent, or if its parent has a letter
+or a digit and would be left with none. Words can still be replaced with a mark, and wording that's
+only marks can still be amended.
+
+A space or a mark always parts the words that remain. A space after the struck words stays if they
+directly follow a closing bracket, a possessive's apostrophe or one of `. , ; : ! ?`. A space before
+them stays if an opening bracket directly follows them. So in `Rule 4(a)(i) is`, striking `"(i)"`
+gives `Rule 4(a) is`, and striking `"4"` gives `Rule (a)(i) is`. Any other mark that was joined to the
+struck words closes up, as when `"old"` is struck from `rakes/old hoes`.
+
+## Limits
+
+The program can't see every slip. Unless it says otherwise below, these get no error or warning.
+
+**An amendment can spoil the wording.**
+- A possessive can be cut from its other side. In `the members' dues`, `insert "own" before "' dues"`
+  gives `the members own' dues`.
+- `etc.`, `Ph.D.` and `J. R.` can be parted from their last full stop, and a number that's grouped by
+  plain spaces can be cut.
+- A strike closes up beside a quote or a symbol. Striking `"(twice)"` from `“yes”(twice) today` gives
+  `“yes”today`, and striking `"(new)"` from `C++(new) code` gives `C++code`.
+- A straight quote, a dash, a slash or the like at the edge of an amendment's words gets a space
+  between it and the text that it joins, as in `and /or`. Replacing `"members'"` in
+  `members'/tenants'` leaves a space before the slash in the same way. To avoid that, replace the word
+  beside the mark too.
+
+**A second use of a word can go unseen,** so that an amendment isn't called ambiguous.
+- `9:30-10:30` is one word, so `"10:30"` isn't found inside it. The same goes for `£5-£10` and `1,2,3`.
+- Curly double quotes don't match plain ones, and non-breaking hyphens don't match plain ones.
+
+**An entry or a comment can be read as part of a motion's wording.**
+- A departure is wording in `motion M1: Go. leave: Cy`, and in `| Leave: Cy` or `|| leave: Cy` below a
+  motion. Cy then still counts toward the quorum.
+- `| withdraw A1` is wording, since it has no colon.
+- A note with no space before it, as in `Go.# note`, is printed as wording.
+
+**The number present can be wrong.**
+- Without a roll, whatever looks like a name is counted. `arrive: Ann Lee, Chair` and
+  `arrive: Lee, Ann` are two members each, and so is one who arrives twice under two spellings.
+- The roll itself is taken on trust, so check it. `members: Ann Lee, Chair` lists two members, and one
+  too many or too few changes every share of all members.
+- A count that's too high is an error, but it leaves later votes trusted, though it may mean that an
+  arrival was left out.
+- An impossible arrival or departure is an error, but it leaves earlier votes trusted.
+
+**Minutes that are cut short between entries can look complete.** If no motion is open where they
+stop, nothing is reported.
+
 ## What's proved and what's tested
+
+A rule that's proved holds for every input, and one that's tested holds for the inputs that were
+tried. `stet prove --thorough` checks the proofs, and `stet test --thorough --scripts` runs the tests.
+
 The proofs start from the entries that were read from the file, and end at standard output. They
 don't rule out a crash. The rules below share three gaps, which are only tested:
 - **Reading.** The proofs take it on trust that each line was read rightly, that each name is one
@@ -219,7 +278,7 @@ don't rule out a crash. The rules below share three gaps, which are only tested:
 - **False alarms.** It isn't proved that sound minutes get no error, or that an error withholds no
   more than the table above says.
 
-**Votes.** Proved:
+These rules about **votes** are proved:
 - Every resolution, and every amendment adopted in it, has a vote in the minutes that meets the
   quorum and the majority. Once a motion has a threshold, it needs that in place of the majority.
 - Without a roll, that vote is judged by the arrivals above it, less the departures. With one, it's
@@ -238,7 +297,7 @@ don't rule out a crash. The rules below share three gaps, which are only tested:
   that's carried adopts no other. The open amendments below a closed question lapse, and no others.
 - A closed question is never reworded, reopened or decided again.
 
-**The roll, recusals and thresholds.** Proved:
+These rules about **the roll, recusals and thresholds** are proved:
 - A roll is used only if it's the only one, is above every arrival and lists each member once. Then
   nobody else is ever in the room.
 - A quorum that's a share of all members is the smallest whole number that meets it.
@@ -247,12 +306,13 @@ don't rule out a crash. The rules below share three gaps, which are only tested:
 - One that's accepted changes no earlier vote, no wording, nobody's place in the room, and nothing
   about any other motion.
 
-**Amendments.** Proved:
+These rules about **amendments** are proved:
 - An amendment is recorded with the parent, the action and the words that its entry gives, under a
   label that hasn't been used. Moving it changes no wording and adopts nothing.
-- A change is made exactly when the words that it names appear once, unless it would cut a
-  possessive, an abbreviation or a number, or it strikes everything, or all that has a letter or a
-  digit. Which places would be such a cut, and what's a letter or a digit, is only tested.
+- A change is made exactly when the words that it names appear once, unless they end inside a
+  possessive, they begin or end inside an abbreviation or a number, or it strikes everything, or all
+  that has a letter or a digit. Which places are inside those, and what's a letter or a digit, is
+  only tested.
 - All other words stay as they were, except for the spacing of the two beside a strike.
 - A strike leaves a letter or a digit if there was one. Between the words that remain, it keeps a
   space that was on both sides, or that the rules above say stays. Which marks those rules cover,
@@ -262,7 +322,7 @@ don't rule out a crash. The rules below share three gaps, which are only tested:
 - A carried amendment rewrites its parent as it stands at that vote, and no other wording. If it
   doesn't fit, no wording changes, the motion is withheld, and there's an error for its line.
 
-**Errors.** Proved:
+These rules about **errors** are proved:
 - Every entry that was found to be malformed gets an error for its line.
 - An entry that's refused changes no wording and decides nothing. It withholds every motion that's
   open or that it names. After an error in attendance, each motion that's voted on is withheld.
@@ -271,7 +331,7 @@ don't rule out a crash. The rules below share three gaps, which are only tested:
   named in the notice is only tested.
 - A withheld motion stays withheld, and none is withheld unless there's an error.
 
-**Output.** Proved:
+These rules about **the output** are proved:
 - The resolutions are exactly the motions that were adopted and not withheld, once each, with their
   labels and final wording, in the order of the lines that they show.
 - Standard output gets those for the file that was named, after the traces if they're asked for. It
@@ -279,11 +339,12 @@ don't rule out a crash. The rules below share three gaps, which are only tested:
   unless to say that none were adopted.
 - Once the file is read, the exit code is 0 only if it has no errors and the report was written.
 
-**Also only tested:** the rest of error recovery, the line number in a resolution's heading, the
-traces, the messages, the rest of the `INCOMPLETE` notice, and the other exit codes. The tests
-include these:
+Everything else is **only tested.** That includes the rest of error recovery, the line number in a
+resolution's heading, the traces, the messages, the rest of the `INCOMPLETE` notice, and the other
+exit codes. These are the main tests:
+- Worked cases for each rule are run through the command (src/cases/).
 - Made-up meetings are run through the command, and its traces, report, messages and exit code are
-  compared with an independent model (src/made_up.tests). They vary the quorum and the majority, and
+  compared with an independent model (src/made_up/). They vary the quorum and the majority, and
   have rolls, recusals, thresholds, abstentions, votes without objection, punctuation, both kinds of
   apostrophe, possessives, abbreviations, grouped numbers, respaced names, comments and continued
   lines.
@@ -291,11 +352,12 @@ include these:
   keep those that were adopted above it, unless the entry was a rule or the roll. Nor may it print a
   wrong one when two entries are run together, with or without a space, unless the second becomes
   part of a wording or a name. Each kind of head is tried after a stray `|`, below each kind of entry.
+  The tests of garbled meetings and damaged files are in src/recovery.tests.
 - Lists of names that are typed in many ways have to give the true head count or an error. Every mark
   in Unicode is tried against a word, and every invisible character inside one.
 - Scripts run the built program on 50,000 motions, on amendments nested 100,000 deep, on a roll of
   50,000, and on a full disk.
 
-**Checked at run time,** by stopping the program: indexes and arithmetic that aren't proved safe,
-that an adopted motion has a vote to show in its heading, and that a share of all members is only
-worked out when there's a roll.
+A few things are **checked at run time,** and the program stops if one fails. It checks the indexes
+and arithmetic that aren't proved safe, that an adopted motion has a vote to show in its heading,
+and that a share of all members is only worked out when there's a roll.
