@@ -23,73 +23,62 @@
     lands, or how many are present.
 
 ## Other rules
-- A defeat without objection gets no warning if its motion is already withheld.
-- A count with a faulty number, as in `five for, 2 against`, gets the message about numbers.
-  A vote with a faulty head, such as one with no colon, gets the message about its form. Neither
-  offers `without objection`.
-- A vote without a quorum leaves its question open, to be put again when enough are in the room.
-- Members who are present but don't vote count toward the quorum. A count may add up to fewer than
-  are present. One that adds up to more is an error, even if there's no quorum.
-- A vote with nobody in favor is lost, whatever the majority. There's no casting vote.
+
+### Motions and votes
 - Moving and withdrawing need no quorum, and open questions may be decided in any order.
-- A question that has been decided or withdrawn can't be reopened. Move it again under a new label.
-- A motion that's still open when the minutes end gets a warning, and isn't adopted.
-- A strike can't take the whole of its parent, even if that's only marks. The letter or digit that it
-  has to leave may be of any script, but "£", "%" and "½" are neither.
-- An inner amendment rewrites only the words that its parent proposes. It can't move the place of an
-  insertion, or change which words are replaced.
-- An amendment that's still open when its parent is decided lapses, and changes nothing. If the
-  parent was adopted, there's a warning.
-- An amendment's words are judged only when it's decided. If they were ambiguous when it was moved,
-  and another amendment has since removed one place, it's applied to the other.
+- Members who are present but don't vote count toward the quorum. A count may add up to fewer than
+  are present. One that adds up to more is an error, even if there's no quorum. There's no casting
+  vote.
+- A motion that's still open when the minutes end gets a warning, and isn't adopted. An amendment
+  that lapses gets one if its parent was adopted. Neither gets one if the motion is already withheld,
+  and nor does a defeat without objection.
 - An amendment that doesn't fit only gets a warning if it wasn't carried. A carried inner one is an
   error and withholds the motion even if its parent then fails, since the parent's label may be the
   slip.
-- "Shed", "shed's", "shed-door" and "shed.Then" are different words from "shed", and don't make it
-  ambiguous.
+
+### The quorum, the majority and the roll
 - The quorum and the majority hold for the whole file, wherever they're stated. A missing one is
-  reported at line 1. One after a stray `|` isn't stated at all, so it isn't stated twice.
-- Without a roll, whatever looks like a name is counted. `arrive: Ann Lee, Chair` and
-  `arrive: Lee, Ann` are two members each, and so is one who arrives twice under two spellings.
+  reported at line 1.
+- A quorum, a majority or a roll that counts as a line that can't be recognized, as after a stray
+  `|`, isn't stated at all, so it isn't stated twice.
 - Any line whose first word is "members" is taken for a roll, so `members thanked the chair` is a
-  malformed one, and withholds everything.
-- A roll is late below any arrival, even a malformed one. One that counts as a line that can't be
-  recognized, as after a stray `|`, isn't stated at all.
+  malformed one, and withholds everything. A roll is late below any arrival, even a malformed one.
 - A share of all members isn't a second error if the roll is there, but is at fault.
-- An impossible arrival or departure doesn't put earlier votes in doubt. Only the first is reported,
-  by the first name at fault, and that goes for names that aren't on the roll too.
-- Names are compared without regard to case or spacing, so two members with one name need telling
-  apart. With a roll, round brackets can't do that, but square ones can.
-- The round brackets that a roll ignores are `( )` and the wide `（ ）`, at any depth. One that has no
-  partner is part of the name. What's inside them still has to follow the rule for lists, so
-  `Ann (chair, treasurer)` is an error.
 - A recusal that names a member twice is an error, since the second time they're already recused.
 - A recusal or a threshold that's in error has no effect at all, so a later one doesn't repeat it.
-  Like a vote, one isn't judged if an earlier error has put its label in doubt.
+
+### Names
+- Two members with one name need telling apart. With a roll, round brackets can't do that, but square
+  ones can. The brackets that a roll ignores are `( )` and the wide `（ ）`, at any depth, and one that
+  has no partner is part of the name.
 - A list of names is an error if it could be miscounted: if a name runs over a line break, has
   "and", "&" or ";" in it, leaves a bracket or a double quote open, has no letter or digit outside
-  its brackets, or is just "Jr." or "Sr.". So is a ":" or a "#" that isn't followed by a digit, since
-  an entry or a comment may have strayed into the list.
-- Keywords are in lower case.
-- The `|` lines directly below a stray one go with it, and not with the entry above.
-- A comment in a motion is reported at the motion's first line. A digit of any script keeps the `#`
-  before it as wording. If that motion also has "arrive:" or "leave:" in it, later votes are in
-  doubt, as they are after any malformed entry that does.
+  its brackets, or is just "Jr." or "Sr.". So is a ":" or a "#" that isn't followed by a digit from 0
+  to 9, since an entry or a comment may have strayed into the list. That goes for what's inside
+  brackets too, so `Ann (chair, treasurer)` is an error.
+- Only the first impossible arrival or departure is reported, by the first name at fault, and that
+  goes for names that aren't on the roll too.
+
+### Words
 - Spaces and marks separate words, and each mark can be amended apart from its word. That includes
-  an apostrophe at a word's edge, which can't be told from a single quote, though a word that ends
-  in "s" can't be named without the one after it. But these are one word each: "don't",
-  "non-member", "a.m.", "Q&A", "1,500", "9:30", "1/2", "£5", "5%", "-5" and "#4".
-- "9a.m." and "non-U.S." can't be parted from their last full stop. "Ph.D." and "J. R." can. Digits
-  are only held together by a no-break space that has no other space beside it.
+  an apostrophe at a word's edge, which can't be told from a single quote. But these are one word
+  each: "don't", "non-member", "Q&A", "1,500", "9:30", "1/2", "£5", "5%", "-5" and "#4". So "shed's",
+  "shed-door" and "shed.Then" don't make "shed" ambiguous.
+- The letter or digit that a strike has to leave may be of any script, but "£", "%" and "½" are
+  neither.
 - The brackets that keep a space in a strike are those of any script, round, square or curly. One
   that a strike leaves at the edge of an amendment's words gets a space from the text that it joins.
-- A straight quote, a dash, a slash or the like at the edge of an amendment's words is printed with a
-  space between it and the text that it joins. To avoid that, replace the word beside it too.
-  Replacing "members'" in "members'/tenants'" leaves a space before the slash in the same way.
 - A resolution is printed as one paragraph, with single spaces and composed accents (NFC).
+
+### Malformed lines
+- The `|` lines directly below a stray one go with it, and not with the entry above.
+- A comment in a motion is reported at the motion's first line. A digit of any script keeps the `#`
+  before it as wording.
 - A control character other than a tab, or a mark that changes the direction of text, is an error,
   even in a comment. Its line counts as one that can't be recognized, whatever its keyword.
   Outside a comment, so is an invisible character such as a soft hyphen, unless it's a joiner or a
   selector that follows a character outside ASCII. Here too, `’` counts as `'`.
+- The message for a malformed vote offers `without objection`, unless the fault is in the vote's head
+  or in a number, as in `five for, 2 against`.
 - A motion whose own line is malformed has no trace, and isn't named in the list of those withheld.
   A label that's moved twice is named there twice.
