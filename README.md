@@ -339,9 +339,9 @@ These rules about **the output** are proved:
   unless to say that none were adopted.
 - Once the file is read, the exit code is 0 only if it has no errors and the report was written.
 
-Everything else is **only tested.** That includes the rest of error recovery, the line number in a
-resolution's heading, the traces, the messages, the rest of the `INCOMPLETE` notice, and the other
-exit codes. These are the main tests:
+The rest of error recovery is **only tested,** and so are the line number in a resolution's heading,
+the traces, the messages, the rest of the `INCOMPLETE` notice, and the other exit codes. These are
+the main tests:
 - Worked cases for each rule are run through the command (src/cases/).
 - Made-up meetings are run through the command, and its traces, report, messages and exit code are
   compared with an independent model (src/made_up/). They vary the quorum and the majority, and
